@@ -1,0 +1,18 @@
+# Notes
+
+## Open questions about the spec
+- **What is a valid tag?** The spec doesn't say. Here it's a prefix, a fixed count of digits whose
+  last is a GS1 check digit, and Enter. The prefix and the count are settings.
+- **May a tag be just part of a burst?** Here it may not, or another firm's `WATERSKI-12345670`
+  would rent out ski 12345670. The price is that a key which a person presses during a scan, or
+  just before it, spoils the scan, and the whole burst is passed on as typing.
+
+## Rules that must always hold
+1. No keystroke is lost, doubled or moved. Each is part of one scan, or is passed on in its order.
+2. No keystroke is held longer than the set delay, as long as the clock is advanced.
+3. A burst is a scan only if it's fast and forms a valid tag, and the scan has that tag's number.
+4. A tag that's scanned cleanly never reaches the name field, whichever of the listed layouts the
+   scanner is set to.
+5. Ordinary typing isn't kept waiting. A key is held only while it could be part of a tag.
+6. No key is left stuck down. If a press was passed on, so is its release.
+7. No bytes or times can crash the filter or make it use more memory.

@@ -1,0 +1,2 @@
+# wedge
+Separates a barcode scanner's bursts from human typing on one keyboard stream.
