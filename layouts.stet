@@ -1,0 +1,64 @@
+// Which character each key types on each keyboard layout.
+
+pub module
+
+import ./keys { Key, key_count, row_size }
+
+pub type Layout = us | german | french | czech | dvorak
+
+// Returns none for a key that doesn't type a character by itself, such as Shift or an accent.
+// Enter types '\n'.
+pub fn Layout.char(self, key: Key, is_shifted: Bool) -> Char? {
+  chars[Int(self)][Int(is_shifted)][key]
+}
+
+type Level = [Char?; key_count]
+
+// Indexed by the layout, then by whether Shift is down, and then by the key.
+const chars: [[Level; 2]; 5] = [
+  levels(:us),
+  levels(:german),
+  levels(:french),
+  levels(:czech),
+  levels(:dvorak),
+]
+
+// A space stands for a key that types nothing. The extra key of a European keyboard is the last of
+// the bottom row.
+fn levels(layout: Layout) -> [Level; 2] {
+  match layout {
+    :us => [
+      level(["`1234567890-=", `qwertyuiop[]\`, "asdfghjkl;'", "zxcvbnm,./"]),
+      level(["~!@#$%^&*()_+", `QWERTYUIOP{}|`, `ASDFGHJKL:"`, "ZXCVBNM<>?"]),
+    ]
+    :german => [
+      level([" 1234567890ß ", "qwertzuiopü+#", "asdfghjklöä", "yxcvbnm,.-<"]),
+      level([`°!"§$%&/()=? `, "QWERTZUIOPÜ*'", "ASDFGHJKLÖÄ", "YXCVBNM;:_>"]),
+    ]
+    :french => [
+      level([`²&é"'(-è_çà)=`, "azertyuiop $*", "qsdfghjklmù", "wxcvbn,;:!<"]),
+      level([" 1234567890°+", "AZERTYUIOP £µ", "QSDFGHJKLM%", "WXCVBN?./§>"]),
+    ]
+    :czech => [
+      level([";+ěščřžýáíé= ", "qwertzuiopú) ", "asdfghjklů§", `yxcvbnm,.-\`]),
+      level([" 1234567890% ", "QWERTZUIOP/('", `ASDFGHJKL"!`, "YXCVBNM?:_|"]),
+    ]
+    :dvorak => [
+      level(["`1234567890[]", `',.pyfgcrl/=\`, "aoeuidhtns-", ";qjkxbmwvz"]),
+      level([`~!@#$%^&*(){}`, `"<>PYFGCRL?+|`, "AOEUIDHTNS_", ":QJKXBMWVZ"]),
+    ]
+  }
+}
+
+fn level(rows: [Str]) -> Level {
+  var typed: Level = [none; key_count]
+  for row, text in rows {
+    for column, char in text.char_list() {
+      if char != ' ' { typed[row * row_size + column] = char }
+    }
+  }
+
+  typed[keys.space] = ' '
+  typed[keys.enter] = '\n'
+  typed
+}
