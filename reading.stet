@@ -1,0 +1,51 @@
+// Reads a burst of keystrokes as a tag, and finds a layout on which it is one.
+
+import ./keys { Stroke, left_shift, right_shift }
+import ./layouts { Layout }
+import ./tags { Format, Progress }
+
+// The start of a tag, as read on the layout at `choice` in the list of those to try. Only a Shift
+// that went down in the burst counts, since a person may be leaning on one as the scanner fires.
+pub type Reading {
+  pub readonly choice: Size,
+  pub readonly progress: Progress,
+  is_left_shift_down: Bool,
+  is_right_shift_down: Bool,
+}
+
+pub fn Reading.new(choice: Size = 0) -> Reading {
+  Reading { choice, progress: Progress {}, is_left_shift_down: false, is_right_shift_down: false }
+}
+
+// Takes in the last stroke of `burst`, having read the ones before it. If that doesn't fit the
+// layout, it reads the burst again on the later ones. A layout that has failed once can't recover,
+// so a stroke is read at most once on each. Returns none if no layout is left.
+pub fn Reading.extended(self, burst: [Stroke], format: Format, layouts: [Layout]) -> Reading? {
+  require burst.size > 0, @choice < layouts.size
+
+  if @after(burst[burst.size - 1], format, layouts[@choice]) is some(next) { return next }
+  for choice in @choice + 1..layouts.size {
+    if read_all(burst, format, layouts[choice], choice) is some(other) { return other }
+  }
+
+  none
+}
+
+fn read_all(burst: [Stroke], format: Format, layout: Layout, choice: Size) -> Reading? {
+  var reading = Reading.new(choice)
+  for stroke in burst { reading = try reading.after(stroke, format, layout) }
+  reading
+}
+
+fn Reading.after(self, stroke: Stroke, format: Format, layout: Layout) -> Reading? {
+  if stroke.key() == left_shift {
+    Reading { ..self, is_left_shift_down: stroke.is_press() }
+  } else if stroke.key() == right_shift {
+    Reading { ..self, is_right_shift_down: stroke.is_press() }
+  } else if stroke.is_press() {
+    char = try layout.char(stroke.key(), @is_left_shift_down or @is_right_shift_down)
+    Reading { ..self, progress: try @progress.after(char, format) }
+  } else {
+    self
+  }
+}
