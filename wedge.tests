@@ -1,0 +1,108 @@
+import ./playback
+import ./queue { capacity }
+
+const tag = "SKI-12345670\n"
+
+fn scanner(text: Str, start: Duration = 0s, layout: Layout = :us) -> List<Stroke> {
+  playback.strokes(text, layout, start, 2ms)
+}
+
+fn run(strokes: [Stroke], settings: Settings = Settings {}) -> List<Event> {
+  var filter = Filter.new(settings), all = List<Event>()
+  for stroke in strokes { all.extend(filter.feed(stroke)) }
+  all.extend(filter.flush())
+  all
+}
+
+fn typed(all: [Event]) -> List<Stroke> {
+  all.filter(event => event is :typed(_)).map(event => event.stroke())
+}
+
+fn numbers(all: [Event]) -> List<Int> {
+  all.filter_map(event => if event is :scan(scan) { scan.number } else { none })
+}
+
+fn is_all_typing(strokes: [Stroke], settings: Settings = Settings {}) -> Bool {
+  run(strokes, settings) == strokes.map(stroke => Event.typed(stroke))
+}
+
+test "a scan in the middle of a name leaves the name whole, on any layout" {
+  layout = each(Layout.all)
+  before = playback.strokes("Kris ", :us, 0s, 40ms)
+  after = playback.strokes("Sims\n", :us, 2s, 40ms)
+  all = run(before + scanner(tag, 1s, layout) + after)
+  expect typed(all) == before + after and numbers(all) == [12345670]
+  expect all.any(event => event is :scan(scan) and scan.layout == layout)
+}
+
+test "a burst that isn't a whole valid tag is passed on" {
+  text = each("SKI-12345671\n", "SKI-12345670", "SKI-123456700\n", "WATERSKI-12345670\n", "\n")
+  expect is_all_typing(scanner(text))
+}
+
+test "a tag that's typed by hand is passed on" {
+  expect is_all_typing(playback.strokes(tag, :us, 0s, 40ms))
+}
+
+test "a scan may follow another burst's Enter at once" {
+  all = run(scanner("4006381333931\n{tag}SKI-73513537\n"))
+  expect numbers(all) == [12345670, 73513537] and typed(all) == scanner("4006381333931\n")
+}
+
+test "a key that can't start a tag isn't held" {
+  var filter = Filter.new()
+  stroke = Stroke.press(0x20, 0s)
+  expect filter.feed(stroke) == [:typed(stroke)] and filter.deadline() is none
+}
+
+test "a key that could start a tag is held for one gap" {
+  var filter = Filter.new()
+  stroke = Stroke.press(0x21, 1s)
+  expect filter.feed(stroke).is_empty() and filter.deadline() == 1030ms
+  expect filter.advance(1030ms - 1us).is_empty()
+  expect filter.advance(1030ms) == [:typed(stroke)] and filter.deadline() is none
+}
+
+test "a scan's presses have to be less than a gap apart" {
+  // Each press is two steps after the last.
+  expect numbers(run(playback.strokes("ski-12345670\n", :us, 0s, 15ms - 1us))) == [12345670]
+  expect is_all_typing(playback.strokes("ski-12345670\n", :us, 0s, 15ms))
+}
+
+test "a scan has to take less than the set delay" {
+  // Its Enter goes down at 60ms.
+  expect numbers(run(scanner(tag), Settings { max_hold: 60ms + 1us })) == [12345670]
+  expect is_all_typing(scanner(tag), Settings { max_hold: 60ms })
+}
+
+test "a typist's key that's down as a scan starts doesn't spoil it, and still comes up" {
+  key: keys.Key = each(0x20, 0x21, keys.left_shift, keys.right_shift)
+  strokes = [Stroke.press(key, 0s), Stroke.release(key, 1031ms)] + scanner(tag, 1s)
+  all = run(strokes.sorted_by(stroke => stroke.at))
+  expect numbers(all) == [12345670]
+  expect typed(all).first() == Stroke.press(key, 0s)
+  expect typed(all).size > 1 and typed(all)[1..].all(stroke => stroke.byte == key + 0x80)
+}
+
+test "the longest tag fits the buffer" {
+  settings = Settings { format: Format { prefix: "SNOWSHOE", digits: 18 } }
+  all = run(scanner("SNOWSHOE999999999999999995\n", layout: :french), settings)
+  expect numbers(all) == [999_999_999_999_999_995] and typed(all).is_empty()
+}
+
+test "a burst that overflows the buffer is passed on" {
+  // The tag takes 31 strokes up to its Enter, and stray releases fill the rest.
+  strokes = playback.strokes(tag, :us, 0s, 0s)
+  strays = List.filled(capacity - 31, Stroke.release(0x50, 0s))
+  expect numbers(run(strokes[..2] + strays + strokes[2..])) == [12345670]
+  expect is_all_typing(strokes[..2] + strays + strays[..1] + strokes[2..])
+}
+
+test "a clock that's set back doesn't strand a key, or stop the next scan" {
+  var filter = Filter.new()
+  press = Stroke.press(0x21, 1h)
+  release = Stroke.release(0x21, 0s)
+  expect filter.feed(press).is_empty()
+  expect filter.feed(release) == [:typed(press), :typed(release)]
+  expect numbers(run([press, release] + scanner(tag, 1s))) == [12345670]
+}
