@@ -1,0 +1,222 @@
+// Compares the filter with a plain version that sees the whole stream at once. The plain version
+// shares no code or table with the package.
+
+import random
+import ../keys { Stroke }
+import ../playback
+import ../wedge { Event, Filter, Format, Layout, Scan, Settings }
+
+// Where S, K, I, Y and the hyphen are, and whether digits need Shift. The tests' prefixes have no
+// other letters.
+fn places(layout: Layout) -> ([u8; 5], Bool) {
+  match layout {
+    :us => ([0x21, 0x27, 0x17, 0x15, 0x0b], false)
+    :german => ([0x21, 0x27, 0x17, 0x30, 0x39], false)
+    :french => ([0x21, 0x27, 0x17, 0x15, 0x06], true)
+    :czech => ([0x21, 0x27, 0x17, 0x30, 0x39], true)
+    :dvorak => ([0x29, 0x33, 0x24, 0x14, 0x2a], false)
+  }
+}
+
+fn plain_char(key: u8, is_shifted: Bool, layout: Layout) -> Text {
+  (special, digits_need_shift) = places(layout)
+  if key == 0x41 { return "\n" }
+  if 1 <= key <= 10 and is_shifted == digits_need_shift { return "{key % 10}" }
+  at = special.find(key) else return "?"
+  if at == 4 and is_shifted { "?" } else { "SKIY-"[at..at + 1] }
+}
+
+fn plain_text(burst: [Stroke], layout: Layout) -> Text {
+  var text = "", shifts = Set<u8>()
+  for stroke in burst {
+    match stroke.byte {
+      0x42 | 0x43 => shifts.add(stroke.byte)
+      0xc2 | 0xc3 => _ = shifts.swap_remove(stroke.byte - 0x80)
+      0..=0x7f => text.add(plain_char(stroke.byte, shifts.size > 0, layout))
+      else => {}
+    }
+  }
+
+  text
+}
+
+fn plain_number(text: Str, format: Format) -> Int? {
+  digits = try (try text.strip_prefix(format.prefix)).strip_suffix("\n")
+  if digits.size != format.digits or not digits.bytes.all(byte => byte.is_digit()) { return none }
+  var sum = 0
+  for i, byte in digits.bytes.reversed() {
+    sum += Int(byte - '0') * if i % 2 == 0 { 1 } else { 3 }
+  }
+
+  if sum % 10 == 0 { digits.to_int() } else { none }
+}
+
+fn plain_scan(burst: [Stroke], settings: Settings) -> Scan? {
+  enter = burst[burst.size - 1]
+  if burst.size > 128 or enter.at - burst[0].at >= settings.max_hold { return none }
+  for layout in settings.layouts {
+    number = plain_number(plain_text(burst, layout), settings.format) else continue
+    return Scan { number, layout, enter }
+  }
+
+  none
+}
+
+fn plain_events(strokes: [Stroke], settings: Settings) -> List<Event> {
+  var events = strokes.map(stroke => Event.typed(stroke))
+  var start = 0, previous: Stroke? = none
+  for i, stroke in strokes {
+    if stroke.byte >= 0x80 { continue }
+    goes_on =
+      previous is some(last) and last.byte != 0x41 and stroke.at - last.at < settings.max_gap
+    if not goes_on { start = i }
+    previous = stroke
+    if stroke.byte == 0x41 and plain_scan(strokes[start..i + 1], settings) is some(scan) {
+      for j in start..i {
+        if strokes[j].byte < 0x80 { events[j] = :swallowed(strokes[j]) }
+      }
+
+      events[i] = :scan(scan)
+    }
+  }
+
+  // A release is swallowed if the key has been pressed since it last came up, and only by scans.
+  for i, stroke in strokes {
+    if stroke.byte < 0x80 { continue }
+    since = (strokes[..i].find_last_where(other => other.byte == stroke.byte) else -1) + 1
+    var scanned = 0, typed = 0
+    for j in since..i {
+      if strokes[j].byte != stroke.byte - 0x80 { continue }
+      if events[j] is :typed(_) { typed += 1 } else { scanned += 1 }
+    }
+
+    if scanned > 0 and typed == 0 { events[i] = :swallowed(stroke) }
+  }
+
+  events
+}
+
+fn random_settings(edit rng: random.Rng) -> Settings {
+  var layouts: List<Layout> = Layout.all
+  rng.shuffle(edit layouts)
+  layouts.truncate(rng.between(2, 5))
+  prefix = ["SKI-", "SKI-", "", "Y", "7-"][rng.below(5)]
+  Settings {
+    format: Format { prefix, digits: [2, 3, 8, 18][rng.below(4)] },
+    layouts,
+    max_gap: 1ms * rng.between(5, 30),
+    max_hold: 1ms * rng.between(20, 300),
+  }
+}
+
+// A scanner's burst, which may have a wrong check digit, or a stroke lost, repeated or changed.
+fn random_scan(edit rng: random.Rng, format: Format, start: Duration) -> List<Stroke> {
+  body = rng.below(10.pow(format.digits - 1)).zero_pad(format.digits - 1)
+  texts = List.filled_by(10, digit => "{format.prefix}{body}{digit}\n")
+  valid = texts.filter(text => plain_number(text, format) is not none)
+  text = if rng.chance(0.8) { valid[0] } else { texts[rng.below(10)] }
+  var strokes = playback.strokes(text, Layout.all[rng.below(5)], start, 1ms * rng.below(5))
+  at = rng.below(strokes.size)
+  match rng.below(10) {
+    0 => _ = strokes.remove(at)
+    1 => strokes.insert(at, strokes[at])
+    2 => strokes[at].byte = u8(rng.below(256))
+    else => {}
+  }
+
+  strokes
+}
+
+// A scanner and a typist who share the stream, and sometimes overlap.
+fn random_stream(edit rng: random.Rng, format: Format) -> List<Stroke> {
+  var strokes = List<Stroke>(), now = 0s
+  for _ in 0..12 {
+    now += 1ms * rng.below(150)
+    if rng.chance(0.5) {
+      strokes.append(random_scan(edit rng, format, now))
+      now = strokes[strokes.size - 1].at
+    } else {
+      key = [u8(0x21), 0x27, 0x20, 0x01, 0x41, 0x42, 0x43, 0x50][rng.below(8)]
+      strokes.push(Stroke { byte: key, at: now })
+      strokes.push(Stroke { byte: key + 0x80, at: now + 1ms * rng.below(200) })
+    }
+  }
+
+  strokes.sorted_by(stroke => stroke.at)
+}
+
+// Runs the filter as a driver would, with a timer for its deadline, and checks each event's delay.
+fn run_with_timer(strokes: [Stroke], settings: Settings) -> List<Event> {
+  var filter = Filter.new(settings), events = List<Event>()
+  for i, stroke in strokes {
+    for event in filter.feed(stroke) {
+      expect stroke.at - event.stroke().at <= settings.max_hold
+      events.push(event)
+    }
+
+    deadline = filter.deadline() else continue
+    if strokes.get(i + 1) is some(next) and next.at < deadline { continue }
+    for event in filter.advance(deadline) {
+      expect deadline - event.stroke().at <= settings.max_hold
+      events.push(event)
+    }
+  }
+
+  events
+}
+
+test "the filter agrees with the plain version, with or without a timer" (seed: u64) {
+  var rng = random.new(seed)
+  settings = random_settings(edit rng)
+  strokes = random_stream(edit rng, settings.format)
+  expected = plain_events(strokes, settings)
+  expect run_with_timer(strokes, settings) == expected
+
+  var filter = Filter.new(settings), events = List<Event>()
+  for stroke in strokes { events.extend(filter.feed(stroke)) }
+  events.extend(filter.flush())
+  expect events == expected
+}
+
+test "the random streams have both scans and near misses" {
+  var rng = random.new(1), scans = 0, misses = 0
+  for _ in 0..30 {
+    settings = random_settings(edit rng)
+    events = plain_events(random_stream(edit rng, settings.format), settings)
+    scans += events.count(event => event is :scan(_))
+    misses += events.count(event => event is :typed(stroke) and stroke.byte == 0x41)
+  }
+
+  expect scans > 30 and misses > 30
+}
+
+test "the application never thinks a key is down once it has come up" (seed: u64) {
+  var rng = random.new(seed), down = Set<u8>()
+  settings = random_settings(edit rng)
+  for event in run_with_timer(random_stream(edit rng, settings.format), settings) {
+    match event {
+      :typed(stroke) if stroke.byte < 0x80 => down.add(stroke.byte)
+      :typed(stroke) => _ = down.swap_remove(stroke.byte - 0x80)
+      :swallowed(stroke) if stroke.byte >= 0x80 => { expect not down.has(stroke.byte - 0x80) }
+      else => {}
+    }
+  }
+}
+
+type Call = feed(Stroke) | advance(Duration) | flush
+
+test "any calls, at times in any order, lose no stroke" (settings: Settings, calls: List<Call>) {
+  var filter = Filter.new(settings), fed = List<Stroke>(), events = List<Event>()
+  for call in calls {
+    match call {
+      :feed(stroke) => {
+        fed.push(stroke)
+        events.extend(filter.feed(stroke))
+      }
+      :advance(now) => events.extend(filter.advance(now))
+      :flush => events.extend(filter.flush())
+    }
+
+    expect events.map(event => event.stroke()) + filter.held() == fed
+  }
+}
