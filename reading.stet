@@ -1,6 +1,6 @@
 // Reads a burst of keystrokes as a tag, and finds a layout on which it is one.
 
-import ./keys { Stroke, left_shift, right_shift }
+import ./keys { Key, Stroke, left_shift, right_shift }
 import ./layouts { Layout }
 import ./tags { Format, Progress }
 
@@ -23,6 +23,11 @@ pub fn Reading.new(choice: Size = 0) -> Reading {
 pub fn Reading.extended(self, burst: [Stroke], format: Format, layouts: [Layout]) -> Reading? {
   require burst.size > 0, @choice < layouts.size
 
+  claim if result is some(next) { next.choice < layouts.size }
+  claim if @has_read(burst[..burst.size - 1], format, layouts[@choice]) and result is some(next) {
+    next.has_read(burst, format, layouts[next.choice])
+  }
+
   if @after(burst[burst.size - 1], format, layouts[@choice]) is some(next) { return next }
   for choice in @choice + 1..layouts.size {
     if read_all(burst, format, layouts[choice], choice) is some(other) { return other }
@@ -32,12 +37,27 @@ pub fn Reading.extended(self, burst: [Stroke], format: Format, layouts: [Layout]
 }
 
 fn read_all(burst: [Stroke], format: Format, layout: Layout, choice: Size) -> Reading? {
+  claim if result is some(found) {
+    found.choice == choice and found.has_read(burst, format, layout)
+  }
+
   var reading = Reading.new(choice)
-  for stroke in burst { reading = try reading.after(stroke, format, layout) }
+  for i, stroke in burst {
+    invariant reading.choice == choice and reading.has_read(burst[..i], format, layout)
+
+    reading = try reading.after(stroke, format, layout)
+  }
+
   reading
 }
 
 fn Reading.after(self, stroke: Stroke, format: Format, layout: Layout) -> Reading? {
+  claim every before: [Stroke] {
+    if @has_read(before, format, layout) and result is some(next) {
+      next.has_read(before + [stroke], format, layout)
+    }
+  }
+
   if stroke.key() == left_shift {
     Reading { ..self, is_left_shift_down: stroke.is_press() }
   } else if stroke.key() == right_shift {
@@ -48,4 +68,29 @@ fn Reading.after(self, stroke: Stroke, format: Format, layout: Layout) -> Readin
   } else {
     self
   }
+}
+
+// The claims are written in terms of these definitions, which are never compiled.
+
+// What the strokes type on a layout. A key with no character gives one that no tag has.
+pub spec fn text_of(strokes: [Stroke], layout: Layout) -> [Char] {
+  last = strokes.last() else return []
+  before = strokes[..strokes.size - 1]
+  if not last.is_press() or last.key() == left_shift or last.key() == right_shift {
+    return text_of(before, layout)
+  }
+
+  is_shifted = is_down(before, left_shift) or is_down(before, right_shift)
+  text_of(before, layout) + [layout.char(last.key(), is_shifted) else '�']
+}
+
+spec fn is_down(strokes: [Stroke], key: Key) -> Bool {
+  last = strokes.last() else return false
+  if last.key() == key { last.is_press() } else { is_down(strokes[..strokes.size - 1], key) }
+}
+
+pub spec fn Reading.has_read(self, strokes: [Stroke], format: Format, layout: Layout) -> Bool {
+  @progress.has_read(text_of(strokes, layout), format)
+    and @is_left_shift_down == is_down(strokes, left_shift)
+    and @is_right_shift_down == is_down(strokes, right_shift)
 }

@@ -20,8 +20,13 @@ pub fn Format.label(self, number: Number) -> Text { "{@prefix}{number.zero_pad(@
 
 // Returns the digit that goes after `body` to make a tag's number. It's GS1's, as on an EAN code.
 pub fn check_digit(body: Number) -> Int {
+  claim 0 <= result <= 9 and (weighted_sum(body, 3) + result) % 10 == 0
+
   var rest = body, weight = 3, sum = 0
   while rest > 0 {
+    invariant rest >= 0 and 0 <= sum <= 9 and (weight == 1 or weight == 3)
+    invariant (sum + weighted_sum(rest, weight)) % 10 == weighted_sum(body, 3) % 10
+
     sum = (sum + rest % 10 * weight) % 10
     rest /= 10
     weight = 4 - weight
@@ -35,6 +40,10 @@ internal data Progress { size: Size = 0, number: Number = 0 }
 
 // Reads one more character, and returns none if no tag goes on that way.
 internal fn Progress.after(self, char: Char, format: Format) -> Progress? {
+  claim every text: [Char] {
+    if @has_read(text, format) and result is some(next) { next.has_read(text + [char], format) }
+  }
+
   size = @size + 1
   if @size < format.prefix.size {
     if char.lower_ascii() != Char(format.prefix[@size]).lower_ascii() { return none }
@@ -51,4 +60,53 @@ internal fn Progress.after(self, char: Char, format: Format) -> Progress? {
 
 internal fn Progress.is_complete(self, format: Format) -> Bool {
   @size > format.prefix.size + format.digits
+}
+
+// The claims are written in terms of these definitions, which are never compiled.
+
+// Whether the text is the tag with this number, and then Enter.
+pub spec fn Format.is_tag(self, text: [Char], number: Int) -> Bool {
+  text.size == @prefix.size + @digits + 1
+    and @can_start_with(text)
+    and number == decimal_value(text[@prefix.size..text.size - 1])
+    and weighted_sum(number, 1) % 10 == 0
+}
+
+// Whether each character is of the kind that a tag has in its place.
+pub spec fn Format.can_start_with(self, text: [Char]) -> Bool {
+  text.size <= @prefix.size + @digits + 1 and every i, char in text {
+    if i < @prefix.size {
+      char.lower_ascii() == Char(@prefix[i]).lower_ascii()
+    } else if i < @prefix.size + @digits {
+      char is '0'..='9'
+    } else {
+      char == '\n'
+    }
+  }
+}
+
+internal spec fn Progress.has_read(self, text: [Char], format: Format) -> Bool {
+  start = format.prefix.size
+  end = start + format.digits
+  @size == text.size
+    and format.can_start_with(text)
+    and @number == decimal_value(text[min(start, text.size)..min(end, text.size)])
+    and if text.size > end { weighted_sum(@number, 1) % 10 == 0 }
+}
+
+spec fn decimal_value(digits: [Char]) -> Int {
+  last = digits.last() else return 0
+  decimal_value(digits[..digits.size - 1]) * 10 + Int(last) - Int('0')
+}
+
+// The sum of a number's digits, weighted by 1 and 3 in turn. The last digit gets `weight`.
+spec fn weighted_sum(number: Int, weight: Int) -> Int {
+  claim result >= 0
+
+  if number <= 0 { return 0 }
+  if weight == 1 {
+    number % 10 + weighted_sum(number / 10, 3)
+  } else {
+    number % 10 * 3 + weighted_sum(number / 10, 1)
+  }
 }
