@@ -31,6 +31,8 @@ pub fn Keyboard.new() -> Keyboard { Keyboard { states: [:up; key_count] } }
 // Returns the event for the next stroke in the stream. `is_in_scan` decides a press, and a release
 // follows its press.
 pub fn Keyboard.route(edit self, stroke: Stroke, is_in_scan: Bool) -> Event {
+  claim result.is_for(stroke, is_in_scan)
+
   edit state = @states[stroke.key()]
   if not stroke.is_press() {
     if replace(edit state, :up) is :scanned { :swallowed(stroke) } else { :typed(stroke) }
@@ -41,5 +43,14 @@ pub fn Keyboard.route(edit self, stroke: Stroke, is_in_scan: Bool) -> Event {
   } else {
     state = :typed
     :typed(stroke)
+  }
+}
+
+// Whether this is the stroke's event, and a press is swallowed just if it's in a scan.
+internal spec fn Event.is_for(self, stroke: Stroke, is_in_scan: Bool) -> Bool {
+  if stroke.is_press() {
+    self == if is_in_scan { :swallowed(stroke) } else { :typed(stroke) }
+  } else {
+    self == :swallowed(stroke) or self == :typed(stroke)
   }
 }

@@ -53,8 +53,17 @@ pub fn Queue.swallow(edit self, number: Number, layout: Layout) {
 }
 
 fn Queue.empty(edit self, is_scan: Bool) {
+  spec start = old @event_count
+
+  claim @stroke_count == 0 and @event_count == start + old @stroke_count
+  claim every i in 0..start { @outbox[i] == (old @outbox)[i] }
+  claim every i in start..@event_count { @outbox[i].is_for((old @strokes)[i - start], is_scan) }
+
   count = replace(edit @stroke_count, 0)
   for i in 0..count {
+    invariant every j in 0..start { @outbox[j] == (old @outbox)[j] }
+    invariant every j in start..start + i { @outbox[j].is_for(@strokes[j - start], is_scan) }
+
     @outbox[@event_count + i] = @keyboard.route(@strokes[i], is_scan)
   }
 

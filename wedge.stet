@@ -44,11 +44,49 @@ pub type Filter {
 }
 
 pub fn Filter.new(take settings: Settings = Settings {}) -> Filter {
+  claim result.held().is_empty() and result.settings == old settings
+
   Filter { settings, last_press: none, reading: Reading.new(), queue: Queue.new() }
 }
 
 // Takes the next stroke, after advancing the clock to its time.
 pub fn Filter.feed(edit self, stroke: Stroke) -> edit [Event] {
+  @on_stroke(stroke)
+  @queue.events()
+}
+
+// Passes on the held strokes if their deadline has come.
+pub fn Filter.advance(edit self, now: Duration) -> edit [Event] {
+  @on_clock(now)
+  @queue.events()
+}
+
+// Passes on the held strokes at once, as when the stream ends.
+pub fn Filter.flush(edit self) -> edit [Event] {
+  @on_flush()
+  @queue.events()
+}
+
+// Returns when to call `advance` if no stroke comes first, or none if nothing is held.
+pub fn Filter.deadline(self) -> Duration? {
+  first = try @held().first()
+  min(first.at + @settings.max_hold, (try @last_press) + @settings.max_gap)
+}
+
+// Returns the strokes that have no event yet, oldest first.
+pub fn Filter.held(self) -> [Stroke] { @queue.held() }
+
+// A function that lends its buffer can't have claims, so these three do the work and have them.
+
+fn Filter.on_stroke(edit self, stroke: Stroke) {
+  spec strokes = old @held() + [stroke]
+
+  // No stroke is lost, doubled or moved.
+  claim comes_out_in_order(strokes, @queue.events(), @held())
+
+  // A press is kept from the application only by a scan, and a scan takes all of its presses.
+  claim types_every_press(@queue.events()) or (is_one_scan(@queue.events()) and @held().is_empty())
+
   @queue.forget_events()
   is_in_burst = @is_in_burst(stroke.at)
   if not is_in_burst or @is_due(stroke.at) or @queue.is_full() { @queue.pass_on() }
@@ -71,36 +109,50 @@ pub fn Filter.feed(edit self, stroke: Stroke) -> edit [Event] {
   } else {
     @queue.pass_on()
   }
-
-  @queue.events()
 }
 
-// Passes on the held strokes if their deadline has come.
-pub fn Filter.advance(edit self, now: Duration) -> edit [Event] {
+fn Filter.on_clock(edit self, now: Duration) {
+  claim comes_out_in_order(old @held(), @queue.events(), @held())
+  claim types_every_press(@queue.events())
+
   @queue.forget_events()
   if @is_due(now) { @queue.pass_on() }
-  @queue.events()
 }
 
-// Passes on the held strokes at once, as when the stream ends.
-pub fn Filter.flush(edit self) -> edit [Event] {
+fn Filter.on_flush(edit self) {
+  claim comes_out_in_order(old @held(), @queue.events(), @held()) and @held().is_empty()
+  claim types_every_press(@queue.events())
+
   @queue.forget_events()
   @queue.pass_on()
-  @queue.events()
 }
-
-// Returns when to call `advance` if no stroke comes first, or none if nothing is held.
-pub fn Filter.deadline(self) -> Duration? {
-  first = try @held().first()
-  min(first.at + @settings.max_hold, (try @last_press) + @settings.max_gap)
-}
-
-// Returns the strokes that have no event yet, oldest first.
-pub fn Filter.held(self) -> [Stroke] { @queue.held() }
 
 fn Filter.is_due(self, now: Duration) -> Bool { @deadline() is some(deadline) and now >= deadline }
 
 // A time before the last press means that the clock was set back, so the pause can't be measured.
 fn Filter.is_in_burst(self, at: Duration) -> Bool {
   @last_press is some(last) and last <= at < last + @settings.max_gap
+}
+
+// The claims are written in terms of these definitions, which are never compiled.
+
+// Whether the events are for the first of the strokes, one each and in order, and the rest are
+// held.
+spec fn comes_out_in_order(strokes: [Stroke], out: [Event], held: [Stroke]) -> Bool {
+  out.size + held.size == strokes.size
+    and (every i, event in out { event.stroke() == strokes[i] })
+    and every i, stroke in held { stroke == strokes[out.size + i] }
+}
+
+// A release may go either way, since it follows its press.
+spec fn types_every_press(out: [Event]) -> Bool {
+  every event in out {
+    event is :typed(_) or (event is :swallowed(stroke) and not stroke.is_press())
+  }
+}
+
+spec fn is_one_scan(out: [Event]) -> Bool {
+  out.last() is some(:scan(_)) and every event in out[..out.size - 1] {
+    event is :swallowed(_) or (event is :typed(stroke) and not stroke.is_press())
+  }
 }
