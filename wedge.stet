@@ -12,7 +12,7 @@ import ./events
 import ./keys
 import ./layouts
 import ./queue { Queue }
-import ./reading { Reading }
+import ./reading { Reading, text_of }
 import ./tags
 
 pub type Stroke = keys.Stroke
@@ -42,6 +42,14 @@ pub type Filter {
   reading: Reading,
   queue: Queue,
 }
+  // What's held is fast, and is the start of a tag.
+  claim if not @held().is_empty() {
+    is_fast(@held(), @settings)
+      and @last_press == last_press_in(@held())
+      and @reading.choice < @settings.layouts.size
+      and @reading.has_read(@held(), @settings.format, @settings.layouts[@reading.choice])
+      and not @reading.progress.is_complete(@settings.format)
+  }
 
 pub fn Filter.new(take settings: Settings = Settings {}) -> Filter {
   claim result.held().is_empty() and result.settings == old settings
@@ -87,6 +95,15 @@ fn Filter.on_stroke(edit self, stroke: Stroke) {
   // A press is kept from the application only by a scan, and a scan takes all of its presses.
   claim types_every_press(@queue.events()) or (is_one_scan(@queue.events()) and @held().is_empty())
 
+  // A scan is fast, and its strokes type a valid tag with the number that it reports.
+  claim if @queue.events().last() is some(:scan(scan)) {
+    is_fast(strokes, @settings)
+      and @settings.layouts.has(scan.layout)
+      and @settings.format.is_tag(text_of(strokes, scan.layout), scan.number)
+  }
+
+  claim @settings == old @settings
+
   @queue.forget_events()
   is_in_burst = @is_in_burst(stroke.at)
   if not is_in_burst or @is_due(stroke.at) or @queue.is_full() { @queue.pass_on() }
@@ -98,10 +115,10 @@ fn Filter.on_stroke(edit self, stroke: Stroke) {
   }
 
   // Once some of a burst has been passed on, the rest of it can't be a scan.
-  could_be_tag = starts_burst or not @held().is_empty()
+  could_be_tag = starts_burst or not @queue.held().is_empty()
   @queue.hold(stroke)
   if could_be_tag
-      and @reading.extended(@held(), @settings.format, @settings.layouts) is some(next) {
+      and @reading.extended(@queue.held(), @settings.format, @settings.layouts) is some(next) {
     @reading = next
     if next.progress.is_complete(@settings.format) {
       @queue.swallow(next.progress.number, @settings.layouts[next.choice])
@@ -155,4 +172,21 @@ spec fn is_one_scan(out: [Event]) -> Bool {
   out.last() is some(:scan(_)) and every event in out[..out.size - 1] {
     event is :swallowed(_) or (event is :typed(stroke) and not stroke.is_press())
   }
+}
+
+// Whether the strokes begin with a press, and each later one is within `max_gap` of the press
+// before it and within `max_hold` of the first.
+spec fn is_fast(strokes: [Stroke], settings: Settings) -> Bool {
+  last = strokes.last() else return false
+  before = strokes[..strokes.size - 1]
+  if before.size == 0 { return last.is_press() }
+  is_fast(before, settings)
+    and last.at - strokes[0].at < settings.max_hold
+    and last_press_in(before) is some(at)
+    and 0s <= last.at - at < settings.max_gap
+}
+
+spec fn last_press_in(strokes: [Stroke]) -> Duration? {
+  last = try strokes.last()
+  if last.is_press() { last.at } else { last_press_in(strokes[..strokes.size - 1]) }
 }
