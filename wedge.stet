@@ -77,6 +77,11 @@ pub fn Filter.flush(edit self) -> edit [Event] {
 
 // Returns when to call `advance` if no stroke comes first, or none if nothing is held.
 pub fn Filter.deadline(self) -> Duration? {
+  claim (result is none) == @held().is_empty()
+  claim if result is some(deadline) {
+    every stroke in @held() { deadline - stroke.at <= @settings.max_hold }
+  }
+
   first = try @held().first()
   min(first.at + @settings.max_hold, (try @last_press) + @settings.max_gap)
 }
@@ -102,6 +107,7 @@ fn Filter.on_stroke(edit self, stroke: Stroke) {
       and @settings.format.is_tag(text_of(strokes, scan.layout), scan.number)
   }
 
+  claim @holds_nothing_overdue(stroke.at)
   claim @settings == old @settings
 
   @queue.forget_events()
@@ -131,6 +137,14 @@ fn Filter.on_stroke(edit self, stroke: Stroke) {
 fn Filter.on_clock(edit self, now: Duration) {
   claim comes_out_in_order(old @held(), @queue.events(), @held())
   claim types_every_press(@queue.events())
+  claim @holds_nothing_overdue(now)
+
+  // The clock releases everything at the deadline, and nothing before it.
+  claim if (old self).deadline() is some(deadline) and now < deadline {
+    @held() == old @held()
+  } else {
+    @held().is_empty()
+  }
 
   @queue.forget_events()
   if @is_due(now) { @queue.pass_on() }
@@ -174,9 +188,22 @@ spec fn is_one_scan(out: [Event]) -> Bool {
   }
 }
 
+// Nothing has waited for `max_hold`, and nothing waits once the keys have been quiet for `max_gap`.
+spec fn Filter.holds_nothing_overdue(self, now: Duration) -> Bool {
+  (every stroke in @held() { now - stroke.at < @settings.max_hold })
+    and if not @held().is_empty() {
+      last_press_in(@held()) is some(at) and now - at < @settings.max_gap
+    }
+}
+
 // Whether the strokes begin with a press, and each later one is within `max_gap` of the press
 // before it and within `max_hold` of the first.
 spec fn is_fast(strokes: [Stroke], settings: Settings) -> Bool {
+  claim if result { last_press_in(strokes) is some(at) and at >= strokes[0].at }
+  claim if result {
+    every stroke in strokes { stroke.at >= strokes[0].at }
+  }
+
   last = strokes.last() else return false
   before = strokes[..strokes.size - 1]
   if before.size == 0 { return last.is_press() }
