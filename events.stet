@@ -1,6 +1,6 @@
 // What the filter says about each keystroke, and which releases belong to a scan.
 
-import ./keys { Stroke, key_count }
+import ./keys { Key, Stroke, key_count }
 import ./layouts { Layout }
 import ./tags { Number }
 
@@ -24,26 +24,75 @@ type KeyState = up | typed | scanned
 
 // Remembers whose press each key is down for, so that its release can go the same way. A release
 // needn't be near its press: a typist's can land inside a scan, and a scanner's comes after it.
-pub type Keyboard { states: [KeyState; key_count] }
+pub type Keyboard { states: [KeyState; key_count], pub readonly sent: ProofOnly<List<Event>> }
+  claim swallows_only_scanners_releases(@sent)
+  claim every key: Key {
+    (@states[key] is :typed) == is_down_for_application(@sent, key)
+      and if @states[key] is :scanned { is_down_for_scan(@sent, key) }
+  }
 
-pub fn Keyboard.new() -> Keyboard { Keyboard { states: [:up; key_count] } }
+pub fn Keyboard.new() -> Keyboard { Keyboard { states: [:up; key_count], sent: proof_only([]) } }
 
 // Returns the event for the next stroke in the stream. `is_in_scan` decides a press, and a release
 // follows its press.
 pub fn Keyboard.route(edit self, stroke: Stroke, is_in_scan: Bool) -> Event {
   claim result.is_for(stroke, is_in_scan)
+  claim @sent == old @sent + [result]
 
   edit state = @states[stroke.key()]
-  if not stroke.is_press() {
+  event: Event = if not stroke.is_press() {
     if replace(edit state, :up) is :scanned { :swallowed(stroke) } else { :typed(stroke) }
   } else if is_in_scan {
-    // If a typist has this key down too, the application still needs to see it come up.
-    if state is :up { state = :scanned }
+    state = state.after_scanned_press()
     :swallowed(stroke)
   } else {
     state = :typed
     :typed(stroke)
   }
+
+  @sent = proof_only(@sent + [event])
+  event
+}
+
+// Returns the event for a scan's Enter, which is the next stroke in the stream.
+pub fn Keyboard.end_scan(edit self, scan: Scan) -> Event {
+  claim result == :scan(scan) and @sent == old @sent + [result]
+
+  edit state = @states[scan.enter.key()]
+  state = state.after_scanned_press()
+  @sent = proof_only(@sent + [:scan(scan)])
+  :scan(scan)
+}
+
+// If a typist has this key down too, the application still needs to see it come up.
+fn KeyState.after_scanned_press(self) -> KeyState {
+  if self is :typed { :typed } else { :scanned }
+}
+
+// The claims are written in terms of these definitions, which are never compiled.
+
+// A release is swallowed only if it follows a scan's press, and leaves no key stuck down.
+pub spec fn swallows_only_scanners_releases(sent: [Event]) -> Bool {
+  last = sent.last() else return true
+  before = sent[..sent.size - 1]
+  swallows_only_scanners_releases(before)
+    and if last is :swallowed(stroke) and not stroke.is_press() {
+      is_down_for_scan(before, stroke.key()) and not is_down_for_application(before, stroke.key())
+    }
+}
+
+// Whether the last that the application saw of the key was a press.
+spec fn is_down_for_application(sent: [Event], key: Key) -> Bool {
+  last = sent.last() else return false
+  if last is :typed(stroke) and stroke.key() == key { return stroke.is_press() }
+  is_down_for_application(sent[..sent.size - 1], key)
+}
+
+// Whether the key's last stroke was a press in a scan.
+spec fn is_down_for_scan(sent: [Event], key: Key) -> Bool {
+  last = sent.last() else return false
+  if last.stroke().key() != key { return is_down_for_scan(sent[..sent.size - 1], key) }
+  last is :scan(_) or (last is :swallowed(stroke) and stroke.is_press())
 }
 
 // Whether this is the stroke's event, and a press is swallowed just if it's in a scan.

@@ -47,9 +47,11 @@ pub fn Queue.pass_on(edit self) { @empty(is_scan: false) }
 
 // Makes a scan of the held strokes, the last of which is its Enter.
 pub fn Queue.swallow(edit self, number: Number, layout: Layout) {
-  enter = @strokes[@stroke_count - 1]
+  @stroke_count -= 1
+  enter = @strokes[@stroke_count]
   @empty(is_scan: true)
-  @outbox[@event_count - 1] = :scan(Scan { number, layout, enter })
+  @outbox[@event_count] = @keyboard.end_scan(Scan { number, layout, enter })
+  @event_count += 1
 }
 
 fn Queue.empty(edit self, is_scan: Bool) {
@@ -58,14 +60,19 @@ fn Queue.empty(edit self, is_scan: Bool) {
   claim @stroke_count == 0 and @event_count == start + old @stroke_count
   claim every i in 0..start { @outbox[i] == (old @outbox)[i] }
   claim every i in start..@event_count { @outbox[i].is_for((old @strokes)[i - start], is_scan) }
+  claim @keyboard.sent == old @keyboard.sent + @outbox[start..@event_count]
 
   count = replace(edit @stroke_count, 0)
   for i in 0..count {
     invariant every j in 0..start { @outbox[j] == (old @outbox)[j] }
     invariant every j in start..start + i { @outbox[j].is_for(@strokes[j - start], is_scan) }
+    invariant @keyboard.sent == old @keyboard.sent + @outbox[start..start + i]
 
     @outbox[@event_count + i] = @keyboard.route(@strokes[i], is_scan)
   }
 
   @event_count += count
 }
+
+// Every event so far, including those of earlier calls.
+pub spec fn Queue.sent(self) -> [Event] { @keyboard.sent }

@@ -8,7 +8,7 @@
 
 pub module
 
-import ./events
+import ./events { swallows_only_scanners_releases }
 import ./keys
 import ./layouts
 import ./queue { Queue }
@@ -42,6 +42,9 @@ pub type Filter {
   reading: Reading,
   queue: Queue,
 }
+  // No key is left stuck down.
+  claim swallows_only_scanners_releases(@queue.sent())
+
   // What's held is fast, and is the start of a tag.
   claim if not @held().is_empty() {
     is_fast(@held(), @settings)
@@ -52,7 +55,9 @@ pub type Filter {
   }
 
 pub fn Filter.new(take settings: Settings = Settings {}) -> Filter {
-  claim result.held().is_empty() and result.settings == old settings
+  claim result.held().is_empty()
+    and result.queue.sent().size == 0
+    and result.settings == old settings
 
   Filter { settings, last_press: none, reading: Reading.new(), queue: Queue.new() }
 }
@@ -108,6 +113,7 @@ fn Filter.on_stroke(edit self, stroke: Stroke) {
   }
 
   claim @holds_nothing_overdue(stroke.at)
+  claim @queue.sent() == old @queue.sent() + @queue.events()
   claim @settings == old @settings
 
   @queue.forget_events()
@@ -137,6 +143,7 @@ fn Filter.on_stroke(edit self, stroke: Stroke) {
 fn Filter.on_clock(edit self, now: Duration) {
   claim comes_out_in_order(old @held(), @queue.events(), @held())
   claim types_every_press(@queue.events())
+  claim @queue.sent() == old @queue.sent() + @queue.events()
   claim @holds_nothing_overdue(now)
 
   // The clock releases everything at the deadline, and nothing before it.
@@ -153,6 +160,7 @@ fn Filter.on_clock(edit self, now: Duration) {
 fn Filter.on_flush(edit self) {
   claim comes_out_in_order(old @held(), @queue.events(), @held()) and @held().is_empty()
   claim types_every_press(@queue.events())
+  claim @queue.sent() == old @queue.sent() + @queue.events()
 
   @queue.forget_events()
   @queue.pass_on()
