@@ -50,12 +50,11 @@ fn levels(layout: Layout) -> [Level; 2] {
   }
 }
 
-fn level(rows: [Str]) -> Level {
+fn level(rows: [Str; 4]) -> Level {
   var typed: Level = [none; key_count]
-  for row, text in rows {
-    for column, char in text.char_list() {
-      if char != ' ' { typed[row * row_size + column] = char }
-    }
+  for key in 0..rows.size * row_size {
+    char = rows[key / row_size].chars.get(key % row_size) else continue
+    if char != ' ' { typed[key] = char }
   }
 
   typed[keys.space] = ' '

@@ -39,6 +39,8 @@ pub fn Queue.is_full(self) -> Bool { @stroke_count == capacity }
 pub fn Queue.forget_events(edit self) { @event_count = 0 }
 
 pub fn Queue.hold(edit self, stroke: Stroke) {
+  require @stroke_count < capacity, @event_count + @stroke_count <= capacity
+
   @strokes[@stroke_count] = stroke
   @stroke_count += 1
 }
@@ -47,6 +49,8 @@ pub fn Queue.pass_on(edit self) { @empty(is_scan: false) }
 
 // Makes a scan of the held strokes, the last of which is its Enter.
 pub fn Queue.swallow(edit self, number: Number, layout: Layout) {
+  require @stroke_count > 0
+
   @stroke_count -= 1
   enter = @strokes[@stroke_count]
   @empty(is_scan: true)

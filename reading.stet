@@ -14,7 +14,12 @@ pub type Reading {
 }
 
 pub fn Reading.new(choice: Size = 0) -> Reading {
-  Reading { choice, progress: Progress {}, is_left_shift_down: false, is_right_shift_down: false }
+  Reading {
+    choice,
+    progress: Progress.new(),
+    is_left_shift_down: false,
+    is_right_shift_down: false,
+  }
 }
 
 // Takes in the last stroke of `burst`, having read the ones before it. If that doesn't fit the

@@ -8,7 +8,7 @@ fn tag_in(bytes: [u8], layouts: [Layout] = Layout.all) -> (Int, Layout)? {
     reading = try reading.extended(burst[..size], Format {}, layouts)
   }
 
-  if not reading.progress.is_complete(Format {}) { return none }
+  if not reading.progress.is_complete { return none }
   (reading.progress.number, layouts[reading.choice])
 }
 

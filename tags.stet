@@ -35,8 +35,18 @@ pub fn check_digit(body: Number) -> Int {
   (10 - sum) % 10
 }
 
-// How much of a tag has been read. `size` counts characters, and `number` is the digits so far.
-internal data Progress { size: Size = 0, number: Number = 0 }
+// How much of a tag has been read.
+internal type Progress {
+  prefix_size: Size,
+  digit_count: Size,
+  pub readonly number: Number,
+  pub readonly is_complete: Bool,
+}
+  claim @number < 10.power(@digit_count)
+
+internal fn Progress.new() -> Progress {
+  Progress { prefix_size: 0, digit_count: 0, number: 0, is_complete: false }
+}
 
 // Reads one more character, and returns none if no tag goes on that way.
 internal fn Progress.after(self, char: Char, format: Format) -> Progress? {
@@ -44,22 +54,16 @@ internal fn Progress.after(self, char: Char, format: Format) -> Progress? {
     if @has_read(text, format) and result is some(next) { next.has_read(text + [char], format) }
   }
 
-  size = @size + 1
-  if @size < format.prefix.size {
-    if char.lower_ascii() != Char(format.prefix[@size]).lower_ascii() { return none }
-    Progress { size, number: 0 }
-  } else if @size < format.prefix.size + format.digits {
-    Progress { size, number: @number * 10 + try char.to_digit(10) }
-  } else if @size == format.prefix.size + format.digits and char == '\n' {
-    if @number % 10 != check_digit(@number / 10) { return none }
-    Progress { size, number: @number }
+  if @prefix_size < format.prefix.size {
+    if char.lower_ascii() != Char(format.prefix[@prefix_size]).lower_ascii() { return none }
+    Progress { ..self, prefix_size: @prefix_size + 1 }
+  } else if @digit_count < format.digits {
+    Progress { ..self, digit_count: @digit_count + 1, number: @number * 10 + try char.to_digit(10) }
+  } else if char == '\n' and not @is_complete and @number % 10 == check_digit(@number / 10) {
+    Progress { ..self, is_complete: true }
   } else {
     none
   }
-}
-
-internal fn Progress.is_complete(self, format: Format) -> Bool {
-  @size > format.prefix.size + format.digits
 }
 
 // The claims are written in terms of these definitions, which are never compiled.
@@ -86,12 +90,13 @@ pub spec fn Format.can_start_with(self, text: [Char]) -> Bool {
 }
 
 internal spec fn Progress.has_read(self, text: [Char], format: Format) -> Bool {
-  start = format.prefix.size
-  end = start + format.digits
-  @size == text.size
-    and format.can_start_with(text)
-    and @number == decimal_value(text[min(start, text.size)..min(end, text.size)])
-    and if text.size > end { weighted_sum(@number, 1) % 10 == 0 }
+  end = format.prefix.size + format.digits
+  format.can_start_with(text)
+    and @prefix_size == min(format.prefix.size, text.size)
+    and @digit_count == min(end, text.size) - @prefix_size
+    and @number == decimal_value(text[@prefix_size..@prefix_size + @digit_count])
+    and @is_complete == (text.size > end)
+    and if @is_complete { weighted_sum(@number, 1) % 10 == 0 }
 }
 
 spec fn decimal_value(digits: [Char]) -> Int {

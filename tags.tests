@@ -1,7 +1,7 @@
 fn number_of(text: Str, format: Format = Format {}) -> Number? {
-  var progress = Progress {}
+  var progress = Progress.new()
   for char in text.chars { progress = try progress.after(char, format) }
-  if progress.is_complete(format) { progress.number } else { none }
+  if progress.is_complete { progress.number } else { none }
 }
 
 // The first three are published examples of EAN-8, UPC-A and EAN-13.

@@ -8,6 +8,9 @@
 
 pub module
 
+// No bytes or times can crash the filter. This also covers the modules that it imports.
+must not panic
+
 import ./events { swallows_only_scanners_releases }
 import ./keys
 import ./layouts
@@ -51,7 +54,7 @@ pub type Filter {
       and @last_press == last_press_in(@held())
       and @reading.choice < @settings.layouts.size
       and @reading.has_read(@held(), @settings.format, @settings.layouts[@reading.choice])
-      and not @reading.progress.is_complete(@settings.format)
+      and not @reading.progress.is_complete
   }
 
 pub fn Filter.new(take settings: Settings = Settings {}) -> Filter {
@@ -115,6 +118,8 @@ fn Filter.on_stroke(edit self, stroke: Stroke) {
   claim @holds_nothing_overdue(stroke.at)
   claim @queue.sent() == old @queue.sent() + @queue.events()
   claim @settings == old @settings
+  claim never allocates
+  claim terminates
 
   @queue.forget_events()
   is_in_burst = @is_in_burst(stroke.at)
@@ -132,7 +137,7 @@ fn Filter.on_stroke(edit self, stroke: Stroke) {
   if could_be_tag
       and @reading.extended(@queue.held(), @settings.format, @settings.layouts) is some(next) {
     @reading = next
-    if next.progress.is_complete(@settings.format) {
+    if next.progress.is_complete {
       @queue.swallow(next.progress.number, @settings.layouts[next.choice])
     }
   } else {
@@ -153,6 +158,9 @@ fn Filter.on_clock(edit self, now: Duration) {
     @held().is_empty()
   }
 
+  claim never allocates
+  claim terminates
+
   @queue.forget_events()
   if @is_due(now) { @queue.pass_on() }
 }
@@ -161,6 +169,8 @@ fn Filter.on_flush(edit self) {
   claim comes_out_in_order(old @held(), @queue.events(), @held()) and @held().is_empty()
   claim types_every_press(@queue.events())
   claim @queue.sent() == old @queue.sent() + @queue.events()
+  claim never allocates
+  claim terminates
 
   @queue.forget_events()
   @queue.pass_on()
