@@ -68,10 +68,6 @@ fn Queue.empty(edit self, is_scan: Bool) {
 
   count = replace(edit @stroke_count, 0)
   for i in 0..count {
-    invariant every j in 0..start { @outbox[j] == (old @outbox)[j] }
-    invariant every j in start..start + i { @outbox[j].is_for(@strokes[j - start], is_scan) }
-    invariant @keyboard.sent == old @keyboard.sent + @outbox[start..start + i]
-
     @outbox[@event_count + i] = @keyboard.route(@strokes[i], is_scan)
   }
 

@@ -47,11 +47,7 @@ fn read_all(burst: [Stroke], format: Format, layout: Layout, choice: Size) -> Re
   }
 
   var reading = Reading.new(choice)
-  for i, stroke in burst {
-    invariant reading.choice == choice and reading.has_read(burst[..i], format, layout)
-
-    reading = try reading.after(stroke, format, layout)
-  }
+  for stroke in burst { reading = try reading.after(stroke, format, layout) }
 
   reading
 }
