@@ -16,3 +16,17 @@
 5. Ordinary typing isn't kept waiting. A key is held only while it could be part of a tag.
 6. No key is left stuck down. If a press was passed on, so is its release.
 7. No bytes or times can crash the filter or make it use more memory.
+
+## Other rules
+- The buffer holds 128 strokes. A burst that needs more, which takes over 20 strokes beyond the
+  longest tag's own, is passed on as typing.
+- A tag has to end with Enter. One that ends with Tab, or with nothing, is passed on.
+- A scan is reported when its Enter goes down. Its last releases are swallowed when they come.
+- A typist's key may come up during a scan without spoiling it, and that release is passed on.
+- A Shift that was down before a burst began doesn't affect how the burst is read.
+- A release that has no press is passed on.
+- A stroke that's timed before the last press is taken to mean that the clock was set back. It ends
+  the burst, and what was held is passed on.
+- Another barcode that spells a valid tag on one of the listed layouts is taken for that tag. For
+  example, `Z12345670` from a US scanner is `Y12345670` on the German layout. A shop that has both
+  should leave that layout out of its list.

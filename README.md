@@ -1,2 +1,103 @@
 # wedge
-Separates a barcode scanner's bursts from human typing on one keyboard stream.
+A barcode scanner that pretends to be a keyboard types its tags into whatever field has the focus.
+This package sits on the keyboard stream, turns the scanner's bursts into scan events, and passes
+a person's typing on. It reads a tag correctly even if the scanner is set to another layout.
+
+Add it with `stet add path/to/this/folder shop/wedge`.
+
+```stet
+import shop/wedge { Event, Filter }
+import shop/wedge/playback
+
+fn handle(event: Event) {
+  match event {
+    :typed(stroke) => Console.print("pass on 0x{stroke.byte.hex(2)}")
+    :scan(scan) => Console.print("tag {scan.number}, {scan.layout.name} layout")
+    :swallowed(_) => {}  // One of a scan's other strokes.
+  }
+}
+
+fn main() {
+  // These stand in for a device, where each byte would be a `Stroke { byte, at }`.
+  scanned = playback.strokes("SKI-73513537\n", :french, start: 0s, step: 2ms)
+  typed = playback.strokes("s", :us, start: 1s, step: 80ms)
+
+  var filter = Filter.new()
+  for stroke in scanned + typed {
+    // Wait for the next stroke or for the deadline, whichever comes first.
+    if filter.deadline() is some(deadline) and deadline < stroke.at {
+      for event in filter.advance(deadline) { handle(event) }
+    }
+
+    for event in filter.feed(stroke) { handle(event) }
+  }
+
+  for event in filter.flush() { handle(event) }
+}
+```
+
+That prints:
+
+```text
+tag 73513537, french layout
+pass on 0x21
+pass on 0xa1
+```
+
+demo/main.stet shows a name field with and without the filter. Build it with
+`stet build demo/main.stet -o tmp/demo`, and run tmp/demo.
+
+## Using it
+| Call | What it does |
+|-|-|
+| `Filter.new(settings)` | Makes a filter. The settings are optional. |
+| `feed(stroke)` | Takes the next stroke, and returns the events that are ready. |
+| `deadline()` | Says when to call `advance`, or returns none if nothing is held. |
+| `advance(now)` | Returns the held strokes if their deadline has come. Feed any strokes that are waiting first, or it may cut a scan short. |
+| `flush()` | Returns the held strokes at once, for the end of the stream. |
+
+Times are Durations from any fixed start, on a clock that doesn't go back. Events are lent from the
+filter's own buffer, so they last until the next call.
+
+**The key code.** A stroke is one byte, which names a place on the keyboard. Bit 7 is set for a
+release, bits 6 to 4 are the row, and bits 3 to 0 are the column. Row 0 is the digits, so 0x01 is
+the 1 key, and 0x10, 0x20 and 0x30 are a US keyboard's Q, A and Z. Space is 0x40, Enter is 0x41,
+and the Shifts are 0x42 and 0x43. Every other byte is accepted too.
+
+**What counts as a scan.** A burst is a run of presses that are less than `max_gap` apart, and Enter
+ends it. It's a scan if it takes less than `max_hold`, and on one of the layouts the whole of it
+types the prefix, the digits and Enter. The last digit has to be a GS1 check digit, as on an EAN
+code, and is part of the tag's number. `tags.check_digit` works it out.
+
+| Setting | Default | Meaning |
+|-|-|-|
+| `format.prefix` | `"SKI-"` | Up to 8 printable ASCII characters, in either case. It may be empty. |
+| `format.digits` | 8 | From 2 to 18, with the check digit. |
+| `layouts` | `[:us, :german, :french, :czech, :dvorak]` | The layouts to try, in order. Put the computer's own first, and a scan that reports another shows that the scanner is set wrongly. |
+| `max_gap` | 30ms | Also how long a lone key waits, if it could start a tag, as Shift and S can. Other keys don't wait. |
+| `max_hold` | 500ms | The longest that any stroke is held. |
+
+## What's proved
+For any settings, bytes and times:
+- Each stroke comes out as exactly one event, in its original order.
+- A press is kept from the application only as part of a scan, and none of a scan's presses is
+  passed on.
+- A release is kept back only if its key was last pressed by a scan and the application doesn't
+  have that key down. So the filter leaves no key stuck.
+- After `feed` or `advance` at some time, no stroke as old as `max_hold` is still held, and none at
+  all if the last press is as old as `max_gap`. `deadline` is never later than `max_hold` after a
+  held stroke.
+- A scan is fast, and by the table for the layout that it reports, its strokes type a valid tag with
+  the number that it reports.
+- `feed`, `advance` and `flush` never panic, allocate or loop forever.
+
+The claims about events are on the private functions that those three calls wrap.
+
+## What's only tested
+- That every clean scan is recognized, that the tail of a longer burst isn't, and that the releases
+  of a scan's keys are kept back. The tests compare the filter with a plain version, on streams in
+  which a typist and a scanner overlap.
+- That a key which can't start a tag isn't held.
+- The layouts' tables, the key code and `playback`.
+
+bench/main.stet times ten million strokes of each of four kinds. They take about 20 to 35 ns each.
