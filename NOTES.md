@@ -6,6 +6,9 @@
 - **May a tag be just part of a burst?** Here it may not, or another firm's `WATERSKI-12345670`
   would rent out ski 12345670. The price is that a key which a person presses during a scan, or
   just before it, spoils the scan, and the whole burst is passed on as typing.
+- **Should a prefix with AltGr characters work on every layout?** The key code has no AltGr, so a
+  tag can't be read on a layout that needs it, or an accent key, for a character of the prefix, as
+  the French one does for `#`. Such a scan is passed on. Letters, digits and `-` work on all five.
 
 ## Rules that must always hold
 1. No keystroke is lost, doubled or moved. Each is part of one scan, or is passed on in its order.

@@ -4,27 +4,9 @@
 import random
 import ../keys { Stroke }
 import ../playback
+import ../tags { Prefix }
 import ../wedge { Event, Filter, Format, Layout, Scan, Settings }
-
-// Where S, K, I, Y and the hyphen are, and whether digits need Shift. The tests' prefixes have no
-// other letters.
-fn places(layout: Layout) -> ([u8; 5], Bool) {
-  match layout {
-    :us => ([0x21, 0x27, 0x17, 0x15, 0x0b], false)
-    :german => ([0x21, 0x27, 0x17, 0x30, 0x39], false)
-    :french => ([0x21, 0x27, 0x17, 0x15, 0x06], true)
-    :czech => ([0x21, 0x27, 0x17, 0x30, 0x39], true)
-    :dvorak => ([0x29, 0x33, 0x24, 0x14, 0x2a], false)
-  }
-}
-
-fn plain_char(key: u8, is_shifted: Bool, layout: Layout) -> Text {
-  (special, digits_need_shift) = places(layout)
-  if key == 0x41 { return "\n" }
-  if 1 <= key <= 10 and is_shifted == digits_need_shift { return "{key % 10}" }
-  at = special.find(key) else return "?"
-  if at == 4 and is_shifted { "?" } else { "SKIY-"[at..at + 1] }
-}
+import ./reference { char_of }
 
 fn plain_text(burst: [Stroke], layout: Layout) -> Text {
   var text = "", shifts = Set<u8>()
@@ -32,7 +14,7 @@ fn plain_text(burst: [Stroke], layout: Layout) -> Text {
     match stroke.byte {
       0x42 | 0x43 => shifts.add(stroke.byte)
       0xc2 | 0xc3 => _ = shifts.swap_remove(stroke.byte - 0x80)
-      0..=0x7f => text.add(plain_char(stroke.byte, shifts.size > 0, layout))
+      0..=0x7f => text.push_char(char_of(layout, stroke.byte, shifts.size > 0) else '∅')
       else => {}
     }
   }
@@ -41,7 +23,8 @@ fn plain_text(burst: [Stroke], layout: Layout) -> Text {
 }
 
 fn plain_number(text: Str, format: Format) -> Int? {
-  digits = try (try text.strip_prefix(format.prefix)).strip_suffix("\n")
+  lower = text.lower_ascii()
+  digits = try (try lower.strip_prefix(format.prefix.lower_ascii())).strip_suffix("\n")
   if digits.size != format.digits or not digits.bytes.all(byte => byte.is_digit()) { return none }
   var sum = 0
   for i, byte in digits.bytes.reversed() {
@@ -96,11 +79,18 @@ fn plain_events(strokes: [Stroke], settings: Settings) -> List<Event> {
   events
 }
 
+fn random_prefix(edit rng: random.Rng) -> Prefix {
+  if rng.chance(0.6) { return ["SKI-", "SKI-", "", "Y", "7-"][rng.below(5)] }
+  var prefix = ""
+  for _ in 0..rng.between(1, 8) { prefix.push(u8(rng.between(0x20, 0x7e))) }
+  prefix
+}
+
 fn random_settings(edit rng: random.Rng) -> Settings {
   var layouts: List<Layout> = Layout.all
   rng.shuffle(edit layouts)
-  layouts.truncate(rng.between(2, 5))
-  prefix = ["SKI-", "SKI-", "", "Y", "7-"][rng.below(5)]
+  layouts.truncate(rng.between(1, 5))
+  prefix = random_prefix(edit rng)
   Settings {
     format: Format { prefix, digits: [2, 3, 8, 18][rng.below(4)] },
     layouts,
@@ -115,7 +105,13 @@ fn random_scan(edit rng: random.Rng, format: Format, start: Duration) -> List<St
   texts = List.filled_by(10, digit => "{format.prefix}{body}{digit}\n")
   valid = texts.filter(text => plain_number(text, format) is not none)
   text = if rng.chance(0.8) { valid[0] } else { texts[rng.below(10)] }
-  var strokes = playback.strokes(text, Layout.all[rng.below(5)], start, 1ms * rng.below(5))
+  step = 1ms * rng.below(5)
+
+  // Only the US layouts have a key for every character that a prefix may have.
+  var strokes = playback.strokes(text, Layout.all[rng.below(5)], start, step) catch _ {
+    playback.strokes(text, :us, start, step)
+  }
+
   at = rng.below(strokes.size)
   match rng.below(10) {
     0 => _ = strokes.remove(at)

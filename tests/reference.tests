@@ -1,7 +1,8 @@
 // What each key types, according to X11's layouts. Nothing here comes from layouts.stet, so tests
 // can use it to judge that file's tables.
 
-import ../wedge { Layout }
+import ../playback
+import ../wedge { Event, Filter, Format, Layout, Settings, Stroke }
 
 const xkb_table: [u8] = embed "xkb/layouts.txt"
 const columns: [Layout; 5] = [:us, :german, :french, :czech, :dvorak]
@@ -47,5 +48,46 @@ test "every key types what it does on X11, on every layout" {
       typed = layout.char(u8(key), is_shifted)
       expect (key, is_shifted, typed) == (key, is_shifted, char_of(layout, u8(key), is_shifted))
     }
+  }
+}
+
+// Returns the bytes that type a character, or none if the layout has no key for it.
+fn bytes_for(char: Char, layout: Layout) -> List<u8>? {
+  for byte in 0..128 {
+    key = u8(byte)
+    if char_of(layout, key, false) == char { return [key, key + 0x80] }
+    if char_of(layout, key, true) == char { return [0x42, key, key + 0x80, 0xc2] }
+  }
+
+  none
+}
+
+test "any printable character works as a prefix, on each layout that has a key for it" {
+  layout = each(Layout.all)
+  var lacking = ""
+  for code in 0x20..=0x7e {
+    char = Char(u8(code))
+    if bytes_for(char, layout) is none {
+      lacking.push_char(char)
+      continue
+    }
+
+    bytes = "{char}17\n".char_list().flat_map(each => bytes_for(each, layout) else [])
+    strokes = bytes.map(byte => Stroke { byte, at: 0s })
+    expect playback.strokes("{char}17\n", layout, 0s, 0s) == strokes
+
+    format = Format { prefix: "{char}", digits: 2 }
+    var filter = Filter.new(Settings { format, layouts: [layout] }), events = List<Event>()
+    for stroke in strokes { events.extend(filter.feed(stroke)) }
+    expect events.any(event => event is :scan(scan) and scan.number == 17)
+    expect not events.any(event => event is :typed(_))
+  }
+
+  // These take AltGr or an accent key, which are never part of a tag.
+  expect lacking == match layout {
+    :us | :dvorak => ""
+    :german => "@[\\]^`\{|}~"
+    :french => "#@[\\]^`\{|}~"
+    :czech => "#$&*<>@[]^`\{}~"
   }
 }
