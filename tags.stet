@@ -58,8 +58,10 @@ internal fn Progress.after(self, char: Char, format: Format) -> Progress? {
     if char.lower_ascii() != Char(format.prefix[@prefix_size]).lower_ascii() { return none }
     Progress { ..self, prefix_size: @prefix_size + 1 }
   } else if @digit_count < format.digits {
-    Progress { ..self, digit_count: @digit_count + 1, number: @number * 10 + try char.to_digit(10) }
-  } else if char == '\n' and not @is_complete and @number % 10 == check_digit(@number / 10) {
+    digit = try char.to_digit(10)
+    if @digit_count == format.digits - 1 and digit != check_digit(@number) { return none }
+    Progress { ..self, digit_count: @digit_count + 1, number: @number * 10 + digit }
+  } else if char == '\n' and not @is_complete {
     Progress { ..self, is_complete: true }
   } else {
     none
@@ -96,7 +98,7 @@ internal spec fn Progress.has_read(self, text: [Char], format: Format) -> Bool {
     and @digit_count == min(end, text.size) - @prefix_size
     and @number == decimal_value(text[@prefix_size..@prefix_size + @digit_count])
     and @is_complete == (text.size > end)
-    and if @is_complete { weighted_sum(@number, 1) % 10 == 0 }
+    and if text.size >= end { weighted_sum(@number, 1) % 10 == 0 }
 }
 
 spec fn decimal_value(digits: [Char]) -> Int {

@@ -63,6 +63,14 @@ test "a key that could start a tag is held for one gap" {
   expect filter.advance(1030ms) == [:typed(stroke)] and filter.deadline() is none
 }
 
+test "a burst is passed on at its wrong check digit, without waiting for Enter" {
+  // The last of these strokes is the digit's release.
+  strokes = scanner("SKI-12345671")
+  var filter = Filter.new()
+  for stroke in strokes[..strokes.size - 2] { expect filter.feed(stroke).is_empty() }
+  expect filter.feed(strokes[strokes.size - 2]).size == strokes.size - 1
+}
+
 test "a scan's presses have to be less than a gap apart" {
   // Each press is two steps after the last.
   expect numbers(run(playback.strokes("ski-12345670\n", :us, 0s, 15ms - 1us))) == [12345670]

@@ -45,15 +45,51 @@ fn plain_scan(burst: [Stroke], settings: Settings) -> Scan? {
   none
 }
 
+// For each stroke, where its burst starts. A release that's in no burst has none.
+fn plain_starts(strokes: [Stroke], settings: Settings) -> List<Int?> {
+  var starts = List<Int?>(), start: Int? = none, pressed_at = 0s
+  for i, stroke in strokes {
+    if stroke.at - pressed_at >= settings.max_gap { start = none }
+    if stroke.byte < 0x80 {
+      start = start else i
+      pressed_at = stroke.at
+    }
+
+    starts.push(start)
+    if stroke.byte == 0x41 { start = none }
+  }
+
+  starts
+}
+
+// Whether more characters could make the text a tag. It tries each last digit.
+fn could_become_tag(text: Str, format: Format) -> Bool {
+  for last in 0..10 {
+    ending = "{format.prefix}{last.zero_pad(format.digits)}\n"
+    if text.size < ending.size and plain_number(text + ending[text.size..], format) is not none {
+      return true
+    }
+  }
+
+  false
+}
+
+// Returns when a burst has to be passed on if no more strokes come, or none if it can't wait.
+fn plain_deadline(burst: [Stroke], settings: Settings) -> Duration? {
+  if burst.size > 128 or burst[burst.size - 1].at - burst[0].at >= settings.max_hold { return none }
+  if not settings.layouts.any(each => could_become_tag(plain_text(burst, each), settings.format)) {
+    return none
+  }
+
+  last_press = try burst.last_where(stroke => stroke.byte < 0x80)
+  min(burst[0].at + settings.max_hold, last_press.at + settings.max_gap)
+}
+
 fn plain_events(strokes: [Stroke], settings: Settings) -> List<Event> {
   var events = strokes.map(stroke => Event.typed(stroke))
-  var start = 0, previous: Stroke? = none
+  starts = plain_starts(strokes, settings)
   for i, stroke in strokes {
-    if stroke.byte >= 0x80 { continue }
-    goes_on =
-      previous is some(last) and last.byte != 0x41 and stroke.at - last.at < settings.max_gap
-    if not goes_on { start = i }
-    previous = stroke
+    start = starts[i] else continue
     if stroke.byte == 0x41 and plain_scan(strokes[start..i + 1], settings) is some(scan) {
       for j in start..i {
         if strokes[j].byte < 0x80 { events[j] = :swallowed(strokes[j]) }
@@ -172,6 +208,27 @@ test "the filter agrees with the plain version, with or without a timer" (seed: 
   for stroke in strokes { events.extend(filter.feed(stroke)) }
   events.extend(filter.flush())
   expect events == expected
+}
+
+test "a stroke comes out as soon as its burst can't be a tag, and no sooner" (seed: u64) {
+  var rng = random.new(seed)
+  settings = random_settings(edit rng)
+  strokes = random_stream(edit rng, settings.format)
+  starts = plain_starts(strokes, settings)
+  var filter = Filter.new(settings), out = 0
+  for i, stroke in strokes {
+    out += filter.feed(stroke).size
+    burst = strokes[(starts[i] else i)..i + 1]
+    expected = if starts[i] is none { none } else { plain_deadline(burst, settings) }
+    expect filter.deadline() == expected
+    expect i + 1 - out == if expected is none { 0 } else { burst.size }
+
+    // A copy of the filter shows what would happen if the stream went quiet here.
+    deadline = expected else continue
+    var quiet = copy filter
+    expect quiet.advance(deadline - 1us).is_empty()
+    expect quiet.advance(deadline).size == burst.size
+  }
 }
 
 test "the random streams have both scans and near misses" {
