@@ -39,7 +39,7 @@ pub data Settings {
 
 pub type Filter {
   pub readonly settings: Settings,
-  // This is none before the first press, and after Enter.
+  // This is none before the first press, and once a stroke has ended the burst.
   last_press: Duration?,
   // What the held strokes spell.
   reading: Reading,
@@ -129,6 +129,8 @@ fn Filter.on_stroke(edit self, stroke: Stroke) {
   if starts_burst { @reading = Reading.new() }
   if stroke.is_press() {
     @last_press = if stroke.key() == keys.enter { none } else { stroke.at }
+  } else if not is_in_burst {
+    @last_press = none
   }
 
   // Once some of a burst has been passed on, the rest of it can't be a scan.

@@ -114,3 +114,10 @@ test "a clock that's set back doesn't strand a key, or stop the next scan" {
   expect filter.feed(release) == [:typed(press), :typed(release)]
   expect numbers(run([press, release] + scanner(tag, 1s))) == [12345670]
 }
+
+test "a clock that's set back ends the burst, even if a release is the first to show it" {
+  // The scan starts a second after the release, which by the old clock is just after the press.
+  key = [Stroke.press(0x20, 1s), Stroke.release(0x20, 0s)]
+  all = run(key + scanner(tag, 1010ms))
+  expect numbers(all) == [12345670] and typed(all) == key
+}

@@ -49,7 +49,7 @@ fn plain_scan(burst: [Stroke], settings: Settings) -> Scan? {
 fn plain_starts(strokes: [Stroke], settings: Settings) -> List<Int?> {
   var starts = List<Int?>(), start: Int? = none, pressed_at = 0s
   for i, stroke in strokes {
-    if stroke.at - pressed_at >= settings.max_gap { start = none }
+    if stroke.at < pressed_at or stroke.at - pressed_at >= settings.max_gap { start = none }
     if stroke.byte < 0x80 {
       start = start else i
       pressed_at = stroke.at
@@ -159,7 +159,7 @@ fn random_scan(edit rng: random.Rng, format: Format, start: Duration) -> List<St
   strokes
 }
 
-// A scanner and a typist who share the stream, and sometimes overlap.
+// A scanner and a typist who share the stream, and sometimes overlap. The clock may be set back.
 fn random_stream(edit rng: random.Rng, format: Format) -> List<Stroke> {
   var strokes = List<Stroke>(), now = 0s
   for _ in 0..12 {
@@ -174,7 +174,13 @@ fn random_stream(edit rng: random.Rng, format: Format) -> List<Stroke> {
     }
   }
 
-  strokes.sorted_by(stroke => stroke.at)
+  strokes.sort_by(stroke => stroke.at)
+  while rng.chance(0.5) {
+    step_back = 1ms * rng.below(200)
+    for edit stroke in strokes[rng.below(strokes.size)..] { stroke.at -= step_back }
+  }
+
+  strokes
 }
 
 // Runs the filter as a driver would, with a timer for its deadline, and checks each event's delay.
