@@ -33,6 +33,19 @@ pub fn Reading.extended(self, burst: [Stroke], format: Format, layouts: [Layout]
     next.has_read(burst, format, layouts[next.choice])
   }
 
+  // No layout is passed over while the burst could be a tag on it.
+  claim if @has_read(burst[..burst.size - 1], format, layouts[@choice])
+      and fits_none(burst[..burst.size - 1], format, layouts[..@choice]) {
+    fits_none(burst, format, layouts[..(result?.choice else layouts.size)])
+  }
+
+  prove burst == burst[..burst.size - 1] + [burst[burst.size - 1]]
+  prove every layout in layouts {
+    if fits(burst, format, layout) { fits(burst[..burst.size - 1], format, layout) }
+  } by {
+    a_misfit_is_final(burst, burst.size - 1, format, layout)
+  }
+
   if @after(burst[burst.size - 1], format, layouts[@choice]) is some(next) { return next }
   for choice in @choice + 1..layouts.size {
     if read_all(burst, format, layouts[choice], choice) is some(other) { return other }
@@ -42,12 +55,19 @@ pub fn Reading.extended(self, burst: [Stroke], format: Format, layouts: [Layout]
 }
 
 fn read_all(burst: [Stroke], format: Format, layout: Layout, choice: Size) -> Reading? {
+  claim (result is not none) == fits(burst, format, layout)
   claim if result is some(found) {
     found.choice == choice and found.has_read(burst, format, layout)
   }
 
   var reading = Reading.new(choice)
-  for stroke in burst { reading = try reading.after(stroke, format, layout) }
+  for at, stroke in burst {
+    invariant reading.choice == choice and reading.has_read(burst[..at], format, layout)
+
+    proof a_misfit_is_final(burst, at + 1, format, layout)
+    prove burst[..at + 1] == burst[..at] + [stroke]
+    reading = try reading.after(stroke, format, layout)
+  }
 
   reading
 }
@@ -56,6 +76,12 @@ fn Reading.after(self, stroke: Stroke, format: Format, layout: Layout) -> Readin
   claim every before: [Stroke] {
     if @has_read(before, format, layout) and result is some(next) {
       next.has_read(before + [stroke], format, layout)
+    }
+  }
+
+  claim every before: [Stroke] {
+    if @has_read(before, format, layout) {
+      (result is not none) == fits(before + [stroke], format, layout)
     }
   }
 
@@ -83,6 +109,26 @@ pub spec fn text_of(strokes: [Stroke], layout: Layout) -> [Char] {
 
   is_shifted = is_down(before, left_shift) or is_down(before, right_shift)
   text_of(before, layout) + [layout.char(last.key(), is_shifted) else '�']
+}
+
+// Whether the strokes type the start of a tag on this layout.
+pub spec fn fits(strokes: [Stroke], format: Format, layout: Layout) -> Bool {
+  format.is_start_of_tag(text_of(strokes, layout))
+}
+
+pub spec fn fits_none(strokes: [Stroke], format: Format, layouts: [Layout]) -> Bool {
+  every layout in layouts { not fits(strokes, format, layout) }
+}
+
+// If the first `size` strokes don't fit a layout, no more strokes can mend that.
+pub proof fn a_misfit_is_final(strokes: [Stroke], size: Int, format: Format, layout: Layout) {
+  require 0 <= size <= strokes.size
+
+  claim if fits(strokes, format, layout) { fits(strokes[..size], format, layout) }
+
+  if size < strokes.size {
+    a_misfit_is_final(strokes[..strokes.size - 1], size, format, layout)
+  }
 }
 
 spec fn is_down(strokes: [Stroke], key: Key) -> Bool {

@@ -54,6 +54,12 @@ internal fn Progress.after(self, char: Char, format: Format) -> Progress? {
     if @has_read(text, format) and result is some(next) { next.has_read(text + [char], format) }
   }
 
+  claim every text: [Char] {
+    if @has_read(text, format) {
+      (result is not none) == format.is_start_of_tag(text + [char])
+    }
+  }
+
   if @prefix_size < format.prefix.size {
     if char.lower_ascii() != Char(format.prefix[@prefix_size]).lower_ascii() { return none }
     Progress { ..self, prefix_size: @prefix_size + 1 }
@@ -76,6 +82,22 @@ pub spec fn Format.is_tag(self, text: [Char], number: Int) -> Bool {
     and @can_start_with(text)
     and number == decimal_value(text[@prefix.size..text.size - 1])
     and weighted_sum(number, 1) % 10 == 0
+}
+
+// Whether the text is a tag so far. Any digits may be, until the check digit has to fit them.
+pub spec fn Format.is_start_of_tag(self, text: [Char]) -> Bool {
+  end = @prefix.size + @digits
+  @can_start_with(text)
+    and if text.size >= end {
+      weighted_sum(decimal_value(text[@prefix.size..end]), 1) % 10 == 0
+    }
+}
+
+// Nothing that's refused as a start could have become a tag.
+pub proof fn a_tag_has_good_starts(format: Format, text: [Char], number: Int) {
+  require format.is_tag(text, number)
+
+  claim every size in 0..=text.size { format.is_start_of_tag(text[..size]) }
 }
 
 // Whether each character is of the kind that a tag has in its place.
