@@ -11,6 +11,7 @@ pub module
 // No bytes or times can crash the filter. This also covers the modules that it imports.
 must not panic
 
+import ./bursts { burst_with, ends_with_enter, last_press_in }
 import ./events { swallows_only_scanners_releases }
 import ./keys
 import ./layouts
@@ -44,13 +45,18 @@ pub type Filter {
   // What the held strokes spell.
   reading: Reading,
   queue: Queue,
+  // All of the latest burst, including any strokes that have been passed on.
+  burst: ProofOnly<List<Stroke>>,
 }
   // No key is left stuck down.
   claim swallows_only_scanners_releases(@queue.sent())
 
-  // What's held is fast, and is the start of a tag.
+  claim @last_press == if ends_with_enter(@burst) { none } else { last_press_in(@burst) }
+
+  // What's held is a whole burst, is fast, and is the start of a tag.
   claim if not @held().is_empty() {
-    is_fast(@held(), @settings)
+    @held() == @burst
+      and is_fast(@held(), @settings)
       and @last_press == last_press_in(@held())
       and @reading.choice < @settings.layouts.size
       and @reading.has_read(@held(), @settings.format, @settings.layouts[@reading.choice])
@@ -60,9 +66,16 @@ pub type Filter {
 pub fn Filter.new(take settings: Settings = Settings {}) -> Filter {
   claim result.held().is_empty()
     and result.queue.sent().size == 0
+    and result.burst.size == 0
     and result.settings == old settings
 
-  Filter { settings, last_press: none, reading: Reading.new(), queue: Queue.new() }
+  Filter {
+    settings,
+    last_press: none,
+    reading: Reading.new(),
+    queue: Queue.new(),
+    burst: proof_only([]),
+  }
 }
 
 // Takes the next stroke, after advancing the clock to its time.
@@ -115,6 +128,10 @@ fn Filter.on_stroke(edit self, stroke: Stroke) {
       and @settings.format.is_tag(text_of(strokes, scan.layout), scan.number)
   }
 
+  // A scan is a whole burst, and never the tail of a longer one.
+  claim @burst == burst_with(old @burst, stroke, @settings.max_gap)
+  claim if @queue.events().last() is some(:scan(_)) { strokes == @burst }
+
   claim @holds_nothing_overdue(stroke.at)
   claim @queue.sent() == old @queue.sent() + @queue.events()
   claim @settings == old @settings
@@ -125,6 +142,7 @@ fn Filter.on_stroke(edit self, stroke: Stroke) {
   is_in_burst = @is_in_burst(stroke.at)
   if not is_in_burst or @is_due(stroke.at) or @queue.is_full() { @queue.pass_on() }
 
+  @burst = proof_only(burst_with(@burst, stroke, @settings.max_gap))
   starts_burst = stroke.is_press() and not is_in_burst
   if starts_burst { @reading = Reading.new() }
   if stroke.is_press() {
@@ -151,6 +169,7 @@ fn Filter.on_clock(edit self, now: Duration) {
   claim comes_out_in_order(old @held(), @queue.events(), @held())
   claim types_every_press(@queue.events())
   claim @queue.sent() == old @queue.sent() + @queue.events()
+  claim @burst == old @burst and @settings == old @settings
   claim @holds_nothing_overdue(now)
 
   // The clock releases everything at the deadline, and nothing before it.
@@ -171,6 +190,7 @@ fn Filter.on_flush(edit self) {
   claim comes_out_in_order(old @held(), @queue.events(), @held()) and @held().is_empty()
   claim types_every_press(@queue.events())
   claim @queue.sent() == old @queue.sent() + @queue.events()
+  claim @burst == old @burst and @settings == old @settings
   claim never allocates
   claim terminates
 
@@ -231,9 +251,4 @@ spec fn is_fast(strokes: [Stroke], settings: Settings) -> Bool {
     and last.at - strokes[0].at < settings.max_hold
     and last_press_in(before) is some(at)
     and 0s <= last.at - at < settings.max_gap
-}
-
-spec fn last_press_in(strokes: [Stroke]) -> Duration? {
-  last = try strokes.last()
-  if last.is_press() { last.at } else { last_press_in(strokes[..strokes.size - 1]) }
 }

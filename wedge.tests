@@ -40,6 +40,22 @@ test "a burst that isn't a whole valid tag is passed on" {
   expect is_all_typing(scanner(text))
 }
 
+test "the tail of a burst isn't a scan, however the start of it was passed on" {
+  // The filter holds SKI- until it's flushed, or until it has waited too long, or not at all.
+  (head, settings, is_flushed) = each(
+    ("SKI-", Settings {}, true),
+    ("SKI-", Settings { max_hold: 100ms }, false),
+    ("WATER", Settings {}, false),
+  )
+  slow = playback.strokes(head, :us, 0s, 8ms)
+  var filter = Filter.new(settings)
+  for stroke in slow { _ = filter.feed(stroke) }
+  if is_flushed { _ = filter.flush() }
+  for stroke in scanner(tag, slow[slow.size - 1].at) {
+    expect filter.feed(stroke) == [:typed(stroke)]
+  }
+}
+
 test "a tag that's typed by hand is passed on" {
   expect is_all_typing(playback.strokes(tag, :us, 0s, 40ms))
 }

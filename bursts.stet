@@ -1,0 +1,23 @@
+// What a burst is. The claims are written in terms of these definitions, which are never compiled.
+
+import ./keys { Stroke }
+
+// Returns the burst that's under way after one more stroke. A release can't start one.
+pub spec fn burst_with(burst: [Stroke], stroke: Stroke, max_gap: Duration) -> [Stroke] {
+  if goes_on(burst, stroke.at, max_gap) { return burst + [stroke] }
+  if stroke.is_press() { [stroke] } else { [] }
+}
+
+// Whether a stroke at this time would belong to the burst.
+pub spec fn goes_on(burst: [Stroke], at: Duration, max_gap: Duration) -> Bool {
+  not ends_with_enter(burst) and last_press_in(burst) is some(last) and last <= at < last + max_gap
+}
+
+pub spec fn ends_with_enter(burst: [Stroke]) -> Bool {
+  burst.last() is some(last) and last.byte == 0x41
+}
+
+pub spec fn last_press_in(strokes: [Stroke]) -> Duration? {
+  last = try strokes.last()
+  if last.is_press() { last.at } else { last_press_in(strokes[..strokes.size - 1]) }
+}
