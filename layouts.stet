@@ -9,6 +9,8 @@ pub type Layout = us | german | french | czech | dvorak
 // Returns none for a key that doesn't type a character by itself, such as Shift or an accent.
 // Enter types '\n'.
 pub fn Layout.char(self, key: Key, is_shifted: Bool) -> Char? {
+  claim (result == '\n') == (key == 0x41)
+
   chars[Int(self)][Int(is_shifted)][key]
 }
 

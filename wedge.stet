@@ -16,7 +16,7 @@ import ./events { swallows_only_scanners_releases }
 import ./keys
 import ./layouts
 import ./queue { Queue }
-import ./reading { Reading, text_of }
+import ./reading { Reading, fits, fits_none, text_of }
 import ./tags
 
 pub type Stroke = keys.Stroke
@@ -61,6 +61,7 @@ pub type Filter {
       and @reading.choice < @settings.layouts.size
       and @reading.has_read(@held(), @settings.format, @settings.layouts[@reading.choice])
       and not @reading.progress.is_complete
+      and fits_none(@held(), @settings.format, @settings.layouts[..@reading.choice])
   }
 
 pub fn Filter.new(take settings: Settings = Settings {}) -> Filter {
@@ -131,6 +132,20 @@ fn Filter.on_stroke(edit self, stroke: Stroke) {
   // A scan is a whole burst, and never the tail of a longer one.
   claim @burst == burst_with(old @burst, stroke, @settings.max_gap)
   claim if @queue.events().last() is some(:scan(_)) { strokes == @burst }
+
+  // A scan reports the first layout on which it's a tag.
+  claim if @queue.events().last() is some(:scan(scan)) {
+    first_fit(strokes, @settings) == scan.layout
+  }
+
+  // A burst that has been held so far stays held for as long as it could be a tag, and is a scan
+  // as soon as it is one.
+  claim if (@burst == [stroke] or @burst == strokes) and could_be_scan(@burst, @settings) {
+    if stroke.byte == 0x41 { is_one_scan(@queue.events()) } else { @held() == @burst }
+  }
+
+  // Nothing else is held.
+  claim @held().is_empty() or (could_be_scan(@held(), @settings) and stroke.byte != 0x41)
 
   claim @holds_nothing_overdue(stroke.at)
   claim @queue.sent() == old @queue.sent() + @queue.events()
@@ -226,6 +241,15 @@ spec fn is_one_scan(out: [Event]) -> Bool {
   out.last() is some(:scan(_)) and every event in out[..out.size - 1] {
     event is :swallowed(_) or (event is :typed(stroke) and not stroke.is_press())
   }
+}
+
+// Whether the burst is still short and quick enough, and is a tag so far on one of the layouts.
+spec fn could_be_scan(burst: [Stroke], settings: Settings) -> Bool {
+  burst.size <= 128 and is_fast(burst, settings) and first_fit(burst, settings) is not none
+}
+
+spec fn first_fit(burst: [Stroke], settings: Settings) -> Layout? {
+  settings.layouts[try settings.layouts.find_where(layout => fits(burst, settings.format, layout))]
 }
 
 // Nothing has waited for `max_hold`, and nothing waits once the keys have been quiet for `max_gap`.
