@@ -26,9 +26,11 @@ type KeyState = up | typed | scanned
 // needn't be near its press: a typist's can land inside a scan, and a scanner's comes after it.
 pub type Keyboard { states: [KeyState; key_count], pub readonly sent: ProofOnly<List<Event>> }
   claim swallows_only_scanners_releases(@sent)
+  claim swallows_all_scanners_releases(@sent)
   claim every key: Key {
     (@states[key] is :typed) == is_down_for_application(@sent, key)
-      and if @states[key] is :scanned { is_down_for_scan(@sent, key) }
+      and (@states[key] is :scanned)
+        == (is_down_for_scan(@sent, key) and not is_down_for_application(@sent, key))
   }
 
 pub fn Keyboard.new() -> Keyboard { Keyboard { states: [:up; key_count], sent: proof_only([]) } }
@@ -79,6 +81,18 @@ pub spec fn swallows_only_scanners_releases(sent: [Event]) -> Bool {
     and if last is :swallowed(stroke) and not stroke.is_press() {
       is_down_for_scan(before, stroke.key()) and not is_down_for_application(before, stroke.key())
     }
+}
+
+// The release of a scan's key is passed on only if the application has that key down too.
+pub spec fn swallows_all_scanners_releases(sent: [Event]) -> Bool {
+  last = sent.last() else return true
+  before = sent[..sent.size - 1]
+  swallows_all_scanners_releases(before)
+    and if last is :typed(stroke)
+        and not stroke.is_press()
+        and is_down_for_scan(before, stroke.key()) {
+          is_down_for_application(before, stroke.key())
+        }
 }
 
 // Whether the last that the application saw of the key was a press.

@@ -12,7 +12,7 @@ pub module
 must not panic
 
 import ./bursts { burst_with, ends_with_enter, last_press_in }
-import ./events { swallows_only_scanners_releases }
+import ./events { swallows_all_scanners_releases, swallows_only_scanners_releases }
 import ./keys
 import ./layouts
 import ./queue { Queue }
@@ -50,6 +50,9 @@ pub type Filter {
 }
   // No key is left stuck down.
   claim swallows_only_scanners_releases(@queue.sent())
+
+  // A scan's releases are kept back.
+  claim swallows_all_scanners_releases(@queue.sent())
 
   claim @last_press == if ends_with_enter(@burst) { none } else { last_press_in(@burst) }
 
