@@ -29,6 +29,14 @@ pub fn Stroke.press(key: Key, at: Duration) -> Stroke { Stroke { byte: key, at }
 
 pub fn Stroke.release(key: Key, at: Duration) -> Stroke { Stroke { byte: key + release_bit, at } }
 
-pub fn Stroke.key(self) -> Key { @byte % release_bit }
+pub fn Stroke.key(self) -> Key {
+  claim result == (@byte & 0x7f)
 
-pub fn Stroke.is_press(self) -> Bool { @byte < release_bit }
+  @byte % release_bit
+}
+
+pub fn Stroke.is_press(self) -> Bool {
+  claim result == ((@byte & 0x80) == 0)
+
+  @byte < release_bit
+}

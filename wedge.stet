@@ -46,7 +46,7 @@ pub type Filter {
   reading: Reading,
   queue: Queue,
   // All of the latest burst, including any strokes that have been passed on.
-  burst: ProofOnly<List<Stroke>>,
+  internal readonly burst: ProofOnly<List<Stroke>>,
 }
   // No key is left stuck down.
   claim swallows_only_scanners_releases(@queue.sent())
@@ -105,6 +105,12 @@ pub fn Filter.deadline(self) -> Duration? {
   claim (result is none) == @held().is_empty()
   claim if result is some(deadline) {
     every stroke in @held() { deadline - stroke.at <= @settings.max_hold }
+  }
+
+  // It's the moment at which the burst gets too slow to be a scan, and no earlier.
+  claim if result is some(deadline) {
+    last_press_in(@held()) is some(last)
+      and deadline == min(@held()[0].at + @settings.max_hold, last + @settings.max_gap)
   }
 
   first = try @held().first()
@@ -227,7 +233,7 @@ fn Filter.is_in_burst(self, at: Duration) -> Bool {
 
 // Whether the events are for the first of the strokes, one each and in order, and the rest are
 // held.
-spec fn comes_out_in_order(strokes: [Stroke], out: [Event], held: [Stroke]) -> Bool {
+internal spec fn comes_out_in_order(strokes: [Stroke], out: [Event], held: [Stroke]) -> Bool {
   out.size + held.size == strokes.size
     and (every i, event in out { event.stroke() == strokes[i] })
     and every i, stroke in held { stroke == strokes[out.size + i] }
@@ -240,18 +246,18 @@ spec fn types_every_press(out: [Event]) -> Bool {
   }
 }
 
-spec fn is_one_scan(out: [Event]) -> Bool {
+internal spec fn is_one_scan(out: [Event]) -> Bool {
   out.last() is some(:scan(_)) and every event in out[..out.size - 1] {
     event is :swallowed(_) or (event is :typed(stroke) and not stroke.is_press())
   }
 }
 
 // Whether the burst is still short and quick enough, and is a tag so far on one of the layouts.
-spec fn could_be_scan(burst: [Stroke], settings: Settings) -> Bool {
+internal spec fn could_be_scan(burst: [Stroke], settings: Settings) -> Bool {
   burst.size <= 128 and is_fast(burst, settings) and first_fit(burst, settings) is not none
 }
 
-spec fn first_fit(burst: [Stroke], settings: Settings) -> Layout? {
+internal spec fn first_fit(burst: [Stroke], settings: Settings) -> Layout? {
   settings.layouts[try settings.layouts.find_where(layout => fits(burst, settings.format, layout))]
 }
 
@@ -265,7 +271,7 @@ spec fn Filter.holds_nothing_overdue(self, now: Duration) -> Bool {
 
 // Whether the strokes begin with a press, and each later one is within `max_gap` of the press
 // before it and within `max_hold` of the first.
-spec fn is_fast(strokes: [Stroke], settings: Settings) -> Bool {
+internal spec fn is_fast(strokes: [Stroke], settings: Settings) -> Bool {
   claim if result { last_press_in(strokes) is some(at) and at >= strokes[0].at }
   claim if result {
     every stroke in strokes { stroke.at >= strokes[0].at }

@@ -1,0 +1,84 @@
+// Rules about a whole run of calls. These functions are only here to be proved, and they use the
+// filter's public calls as a driver would.
+
+import ./bursts { ends_with_enter, goes_on }
+import ./reading { a_misfit_is_final, fits, text_of }
+import ./tags { a_tag_has_good_starts }
+import ./wedge {
+  Event, Filter, Layout, Settings, Stroke, comes_out_in_order, could_be_scan, first_fit, is_fast,
+  is_one_scan,
+}
+
+// A clean scan is always recognized, whatever the filter was given before it, and however often the
+// clock is advanced on the way. `ticks` has the times that `advance` is given after each stroke but
+// the last. Returns the events of the last call.
+pub fn feed_clean_scan(
+  edit filter: Filter,
+  strokes: [Stroke],
+  ticks: [List<Duration>],
+  layout: Layout,
+  number: Int,
+) -> List<Event> {
+  proved require is_clean_scan(strokes, filter.settings, layout, number)
+  proved require not goes_on(filter.burst, strokes[0].at, filter.settings.max_gap)
+  proved require ticks.size == strokes.size - 1 and every i, times in ticks {
+    every now in times { now <= strokes[i + 1].at }
+  }
+
+  claim comes_out_in_order(strokes, result, filter.held()) and filter.held().is_empty()
+  claim is_one_scan(result)
+  claim result.last() is some(:scan(scan)) and scan.layout == first_fit(strokes, filter.settings)
+
+  for i, times in ticks {
+    invariant filter.settings == old filter.settings
+    invariant if i == 0 {
+      not goes_on(filter.burst, strokes[0].at, filter.settings.max_gap)
+    } else {
+      filter.held() == strokes[..i]
+    }
+
+    proof each_start_could_be_scan(strokes, i + 1, filter.settings, layout, number)
+    prove strokes[..i + 1] == strokes[..i] + [strokes[i]]
+    _ = filter.feed(strokes[i])
+    for now in times {
+      invariant filter.settings == old filter.settings and filter.held() == strokes[..i + 1]
+
+      _ = filter.advance(now)
+    }
+  }
+
+  proof each_start_could_be_scan(strokes, strokes.size, filter.settings, layout, number)
+  prove strokes == strokes[..strokes.size - 1] + [strokes[strokes.size - 1]]
+  copy filter.feed(strokes[strokes.size - 1])
+}
+
+// Whether the strokes are one quick burst, which types the tag with this number on a listed layout.
+spec fn is_clean_scan(strokes: [Stroke], settings: Settings, layout: Layout, number: Int) -> Bool {
+  2 <= strokes.size <= 128
+    and strokes[0].is_press()
+    and ends_with_enter(strokes)
+    and (every i in 1..strokes.size {
+      goes_on(strokes[..i], strokes[i].at, settings.max_gap)
+        and strokes[i].at < strokes[0].at + settings.max_hold
+    })
+    and settings.layouts.has(layout)
+    and settings.format.is_tag(text_of(strokes, layout), number)
+}
+
+proof fn each_start_could_be_scan(
+  strokes: [Stroke],
+  size: Int,
+  settings: Settings,
+  layout: Layout,
+  number: Int,
+) {
+  require is_clean_scan(strokes, settings, layout, number), 1 <= size <= strokes.size
+
+  claim could_be_scan(strokes[..size], settings)
+
+  a_tag_has_good_starts(settings.format, text_of(strokes, layout), number)
+  a_misfit_is_final(strokes, size, settings.format, layout)
+  if size > 1 {
+    each_start_could_be_scan(strokes, size - 1, settings, layout, number)
+  }
+}
