@@ -11,6 +11,11 @@ pub type Layout = us | german | french | czech | dvorak
 pub fn Layout.char(self, key: Key, is_shifted: Bool) -> Char? {
   claim (result == '\n') == (key == 0x41)
 
+  // Every layout has its digits on the same keys.
+  claim if result is some(digit) and digit is '0'..='9' {
+    1 <= key <= 10 and Int(digit) - Int('0') == key % 10
+  }
+
   chars[Int(self)][Int(is_shifted)][key]
 }
 

@@ -2,11 +2,11 @@
 // filter's public calls as a driver would.
 
 import ./bursts { ends_with_enter, goes_on }
-import ./reading { a_misfit_is_final, fits, text_of }
+import ./reading { a_misfit_is_final, layouts_agree_on_the_number, text_of }
 import ./tags { a_tag_has_good_starts }
 import ./wedge {
-  Event, Filter, Layout, Settings, Stroke, comes_out_in_order, could_be_scan, first_fit, is_fast,
-  is_one_scan,
+  Event, Filter, Format, Layout, Settings, Stroke, comes_out_in_order, could_be_scan, first_fit,
+  is_fast, is_one_scan,
 }
 
 // A clean scan is always recognized, whatever the filter was given before it, and however often the
@@ -29,6 +29,9 @@ pub fn feed_clean_scan(
   claim is_one_scan(result)
   claim result.last() is some(:scan(scan)) and scan.layout == first_fit(strokes, filter.settings)
 
+  // The scan has the tag's own number, even if it was read on another layout than the scanner's.
+  claim result.last() is some(:scan(scan)) and scan.number == number
+
   for i, times in ticks {
     invariant filter.settings == old filter.settings
     invariant if i == 0 {
@@ -49,7 +52,26 @@ pub fn feed_clean_scan(
 
   proof each_start_could_be_scan(strokes, strokes.size, filter.settings, layout, number)
   prove strokes == strokes[..strokes.size - 1] + [strokes[strokes.size - 1]]
-  copy filter.feed(strokes[strokes.size - 1])
+  events = copy filter.feed(strokes[strokes.size - 1])
+  proof {
+    if events.last() is some(:scan(scan)) {
+      layouts_agree_on_the_number(
+        strokes, filter.settings.format, layout, scan.layout, number, scan.number,
+      )
+    }
+  }
+
+  events
+}
+
+// Shows that the rule above isn't empty, since a real scan meets its conditions.
+pub fn feed_example() -> List<Event> {
+  claim result.last() is some(:scan(scan)) and scan.number == 17
+
+  var filter = Filter.new(Settings { format: Format { prefix: "", digits: 2 }, layouts: [:us] })
+  strokes: List<Stroke> = [Stroke.press(0x01, 0s), Stroke.press(0x07, 4ms), Stroke.press(0x41, 8ms)]
+  prove text_of(strokes, :us) == ['1', '7', '\n']
+  feed_clean_scan(edit filter, strokes, [[2ms, 4ms], []], :us, 17)
 }
 
 // Whether the strokes are one quick burst, which types the tag with this number on a listed layout.

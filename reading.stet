@@ -131,6 +131,35 @@ pub proof fn a_misfit_is_final(strokes: [Stroke], size: Int, format: Format, lay
   }
 }
 
+// Trying another layout can't turn one ski's tag into another's.
+pub proof fn layouts_agree_on_the_number(
+  strokes: [Stroke],
+  format: Format,
+  a: Layout,
+  b: Layout,
+  number: Int,
+  other: Int,
+) {
+  require format.is_tag(text_of(strokes, a), number), format.is_tag(text_of(strokes, b), other)
+
+  claim number == other
+
+  layouts_agree_on_digits(strokes, a, b)
+  spec end = format.prefix.size + format.digits
+  prove text_of(strokes, a)[format.prefix.size..end] == text_of(strokes, b)[format.prefix.size..end]
+}
+
+proof fn layouts_agree_on_digits(strokes: [Stroke], a: Layout, b: Layout) {
+  claim text_of(strokes, a).size == text_of(strokes, b).size
+    and every i, char in text_of(strokes, a) {
+      if char is '0'..='9' and text_of(strokes, b)[i] is '0'..='9' {
+        char == text_of(strokes, b)[i]
+      }
+    }
+
+  if strokes.size > 0 { layouts_agree_on_digits(strokes[..strokes.size - 1], a, b) }
+}
+
 spec fn is_down(strokes: [Stroke], key: Key) -> Bool {
   last = strokes.last() else return false
   if last.key() == key { last.is_press() } else { is_down(strokes[..strokes.size - 1], key) }

@@ -94,7 +94,7 @@ pub spec fn Format.is_start_of_tag(self, text: [Char]) -> Bool {
 }
 
 // Nothing that's refused as a start could have become a tag.
-pub proof fn a_tag_has_good_starts(format: Format, text: [Char], number: Int) {
+internal proof fn a_tag_has_good_starts(format: Format, text: [Char], number: Int) {
   require format.is_tag(text, number)
 
   claim every size in 0..=text.size { format.is_start_of_tag(text[..size]) }
