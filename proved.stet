@@ -3,7 +3,6 @@
 
 import ./bursts { ends_with_enter, goes_on }
 import ./reading { a_misfit_is_final, layouts_agree_on_the_number, text_of }
-import ./tags { a_tag_has_good_starts }
 import ./wedge {
   Event, Filter, Format, Layout, Settings, Stroke, comes_out_in_order, could_be_scan, first_fit,
   is_fast, is_one_scan,
@@ -70,7 +69,6 @@ pub fn feed_example() -> List<Event> {
 
   var filter = Filter.new(Settings { format: Format { prefix: "", digits: 2 }, layouts: [:us] })
   strokes: List<Stroke> = [Stroke.press(0x01, 0s), Stroke.press(0x07, 4ms), Stroke.press(0x41, 8ms)]
-  prove text_of(strokes, :us) == ['1', '7', '\n']
   feed_clean_scan(edit filter, strokes, [[2ms, 4ms], []], :us, 17)
 }
 
@@ -98,7 +96,6 @@ proof fn each_start_could_be_scan(
 
   claim could_be_scan(strokes[..size], settings)
 
-  a_tag_has_good_starts(settings.format, text_of(strokes, layout), number)
   a_misfit_is_final(strokes, size, settings.format, layout)
   if size > 1 {
     each_start_could_be_scan(strokes, size - 1, settings, layout, number)

@@ -42,8 +42,6 @@ pub fn Reading.extended(self, burst: [Stroke], format: Format, layouts: [Layout]
   prove burst == burst[..burst.size - 1] + [burst[burst.size - 1]]
   prove every layout in layouts {
     if fits(burst, format, layout) { fits(burst[..burst.size - 1], format, layout) }
-  } by {
-    a_misfit_is_final(burst, burst.size - 1, format, layout)
   }
 
   if @after(burst[burst.size - 1], format, layouts[@choice]) is some(next) { return next }
@@ -65,7 +63,6 @@ fn read_all(burst: [Stroke], format: Format, layout: Layout, choice: Size) -> Re
     invariant reading.choice == choice and reading.has_read(burst[..at], format, layout)
 
     proof a_misfit_is_final(burst, at + 1, format, layout)
-    prove burst[..at + 1] == burst[..at] + [stroke]
     reading = try reading.after(stroke, format, layout)
   }
 
@@ -145,8 +142,6 @@ pub proof fn layouts_agree_on_the_number(
   claim number == other
 
   layouts_agree_on_digits(strokes, a, b)
-  spec end = format.prefix.size + format.digits
-  prove text_of(strokes, a)[format.prefix.size..end] == text_of(strokes, b)[format.prefix.size..end]
 }
 
 proof fn layouts_agree_on_digits(strokes: [Stroke], a: Layout, b: Layout) {

@@ -93,13 +93,6 @@ pub spec fn Format.is_start_of_tag(self, text: [Char]) -> Bool {
     }
 }
 
-// Nothing that's refused as a start could have become a tag.
-internal proof fn a_tag_has_good_starts(format: Format, text: [Char], number: Int) {
-  require format.is_tag(text, number)
-
-  claim every size in 0..=text.size { format.is_start_of_tag(text[..size]) }
-}
-
 // Whether each character is of the kind that a tag has in its place.
 pub spec fn Format.can_start_with(self, text: [Char]) -> Bool {
   text.size <= @prefix.size + @digits + 1 and every i, char in text {
