@@ -25,7 +25,9 @@
   longest tag's own, is passed on as typing.
 - A tag has to end with Enter. One that ends with Tab, or with nothing, is passed on.
 - A scan is reported when its Enter goes down. Its last releases are swallowed when they come.
-- A typist's key may come up during a scan without spoiling it, and that release is passed on.
+- A typist's key may come up during a scan without spoiling it, and that release is passed on. The
+  exception is a Shift that comes up while the scanner needs the same Shift down. It looks just like
+  the scanner's own release, so the burst may be passed on as typing.
 - A Shift that was down before a burst began doesn't affect how the burst is read.
 - A release that has no press is passed on.
 - A stroke that's timed before the last press is taken to mean that the clock was set back. It ends

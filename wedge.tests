@@ -26,6 +26,15 @@ fn is_all_typing(strokes: [Stroke], settings: Settings = Settings {}) -> Bool {
   run(strokes, settings) == strokes.map(stroke => Event.typed(stroke))
 }
 
+test "the defaults are the ones that the README gives" {
+  expect Filter.new().settings == Settings {
+    format: Format { prefix: "SKI-", digits: 8 },
+    layouts: [:us, :german, :french, :czech, :dvorak],
+    max_gap: 30ms,
+    max_hold: 500ms,
+  }
+}
+
 test "a scan in the middle of a name leaves the name whole, on any layout" {
   layout = each(Layout.all)
   before = playback.strokes("Kris ", :us, 0s, 40ms)
@@ -106,6 +115,19 @@ test "a typist's key that's down as a scan starts doesn't spoil it, and still co
   expect numbers(all) == [12345670]
   expect typed(all).first() == Stroke.press(key, 0s)
   expect typed(all).size > 1 and typed(all)[1..].all(stroke => stroke.byte == key + 0x80)
+}
+
+test "a typist's Shift spoils a scan only by coming up just as the scanner needs the same one" {
+  // The scanner's left Shift goes down at 1028ms, for the digit whose key goes down at 1030ms.
+  key: keys.Key = each(keys.left_shift, keys.right_shift)
+  up_at = each(1027ms, 1029ms, 1031ms)
+  strokes = [Stroke.press(key, 0s), Stroke.release(key, up_at)] + scanner(tag, 1s, :french)
+  in_order = strokes.sorted_by(stroke => stroke.at)
+  if key == keys.left_shift and up_at == 1029ms {
+    expect is_all_typing(in_order)
+  } else {
+    expect numbers(run(in_order)) == [12345670]
+  }
 }
 
 test "the longest tag fits the buffer" {
