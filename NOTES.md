@@ -23,6 +23,8 @@
 ## Other rules
 - The buffer holds 128 strokes. A burst that needs more, which takes over 20 strokes beyond the
   longest tag's own, is passed on as typing.
+- Whether a burst could be a tag is judged by what it has typed so far. The filter doesn't look
+  ahead to see if the rest would fit in the buffer, or if the layout has keys for it.
 - A tag has to end with Enter. One that ends with Tab, or with nothing, is passed on.
 - A scan is reported when its Enter goes down. Its last releases are swallowed when they come.
 - A typist's key may come up during a scan without spoiling it, and that release is passed on. The

@@ -82,22 +82,38 @@ For any settings, bytes and times:
 - Each stroke comes out as exactly one event, in its original order.
 - A press is kept from the application only as part of a scan, and none of a scan's presses is
   passed on.
-- A release is kept back only if its key was last pressed by a scan and the application doesn't
-  have that key down. So the filter leaves no key stuck.
-- After `feed` or `advance` at some time, no stroke as old as `max_hold` is still held, and none at
-  all if the last press is as old as `max_gap`. `deadline` is never later than `max_hold` after a
-  held stroke.
-- A scan is fast, and by the table for the layout that it reports, its strokes type a valid tag with
-  the number that it reports.
+- A release is kept back just if its key's last stroke was a scan's press, and the application
+  doesn't have that key down. So a scan's releases stay out of the field, and no key is left stuck.
+- A scan is a whole burst, and never the tail of a longer one. It's fast, and its strokes type a
+  valid tag with the number that it reports. Its layout is the first listed one that fits.
+- A clean scan is always recognized, with its own number, on any listed layout and whatever came
+  before. A scan is clean if it's a burst of its own, has at most 128 strokes, takes less than
+  `max_hold` and types a tag. The caller may `advance` as often as it likes on the way, but mustn't
+  `flush`, or advance past the time of the next stroke.
+- After `feed`, strokes are held only if they're a whole burst that's still fast, and is the start
+  of a tag on a listed layout. So a key that can't start a tag doesn't wait, and a burst comes out
+  at its first wrong character, which may be the check digit.
+- `deadline` is `max_hold` after the first held stroke or `max_gap` after the last press, whichever
+  is sooner. `advance` passes on all that's held from then on, and nothing before. After `feed` or
+  `advance` at some time, no stroke as old as `max_hold` is still held.
 - `feed`, `advance` and `flush` never panic, allocate or loop forever.
 
-The claims about events are on the private functions that those three calls wrap.
+**Where the proofs stop.**
+- "Types" means by the tables in layouts.stet. All that's proved of those is that only Enter types
+  a newline, and that each digit is on the same key in every layout.
+- "The start of a tag" is about the characters so far. It doesn't say that the rest would fit in the
+  buffer, or that the layout has keys for the rest of the prefix.
+- The rule about a clean scan, in proved.stet, is proved through `feed` and `advance` themselves.
+  The other claims about a call's events are on the private functions that the three calls wrap.
 
 ## What's only tested
-- That every clean scan is recognized, that the tail of a longer burst isn't, and that the releases
-  of a scan's keys are kept back. The tests compare the filter with a plain version, on streams in
-  which a typist and a scanner overlap.
-- That a key which can't start a tag isn't held.
-- The layouts' tables, the key code and `playback`.
+- The layouts' tables. Every cell is compared with X11's layouts, which tests/xkb has a copy of,
+  apart from the places that X11 fills in and the keyboards leave blank. Each printable character
+  is scanned as a prefix, on each layout that has it. No real scanner has been tried.
+- The two-line public calls, and the whole filter again. The tests compare it with a plain version,
+  both for which events come out and for when, on streams in which a typist and a scanner overlap
+  and the clock is set back.
+- The default settings, the codes of Space and the Shifts, `Stroke.press`, `Stroke.release`,
+  `Format.label` and `playback`.
 
-bench/main.stet times ten million strokes of each of four kinds. They take about 20 to 35 ns each.
+bench/main.stet times ten million strokes of each of four kinds. They take about 15 to 35 ns each.
