@@ -130,6 +130,18 @@ test "a typist's Shift spoils a scan only by coming up just as the scanner needs
   }
 }
 
+test "a Shift that a typist presses during a scan still makes capitals after it" {
+  // The French scanner types its digits from 1028ms on, and the US one's Enter is at 1060ms.
+  (layout, key, down_at) =
+    each((Layout.french, keys.right_shift, 1051ms), (Layout.us, keys.left_shift, 1059ms))
+  typing = [Stroke.press(key, down_at)]
+    + playback.strokes("lind", :us, 1300ms, 60ms)
+    + [Stroke.release(key, 2s)]
+  all = run((typing + scanner(tag, 1s, layout)).sorted_by(stroke => stroke.at))
+  expect numbers(all) == [12345670]
+  expect typed(all) == typing
+}
+
 test "the longest tag fits the buffer" {
   settings = Settings { format: Format { prefix: "SNOWSHOE", digits: 18 } }
   all = run(scanner("SNOWSHOE999999999999999995\n", layout: :french), settings)
