@@ -1,6 +1,6 @@
 // What the filter says about each keystroke, and which releases belong to a scan.
 
-import ./keys { Key, Stroke, key_count }
+import ./keys { Key, Stroke, key_count, left_shift, right_shift }
 import ./layouts { Layout }
 import ./tags { Number }
 
@@ -93,6 +93,29 @@ pub spec fn swallows_all_scanners_releases(sent: [Event]) -> Bool {
         and is_down_for_scan(before, stroke.key()) {
           is_down_for_application(before, stroke.key())
         }
+}
+
+// Each key that's typed finds the application's Shifts as they were on the keyboard.
+pub spec fn types_with_true_shifts(sent: [Event]) -> Bool {
+  last = sent.last() else return true
+  before = sent[..sent.size - 1]
+  types_with_true_shifts(before)
+    and if last is :typed(stroke) and stroke.is_press() and not stroke.is_shift() {
+      has_true_shifts(before)
+    }
+}
+
+// Whether the application has each Shift down just if the keyboard does.
+pub spec fn has_true_shifts(sent: [Event]) -> Bool {
+  is_down_for_application(sent, left_shift) == is_down_on_keyboard(sent, left_shift)
+    and is_down_for_application(sent, right_shift) == is_down_on_keyboard(sent, right_shift)
+}
+
+// Whether the key's last stroke was a press, whoever made it and wherever it went.
+spec fn is_down_on_keyboard(sent: [Event], key: Key) -> Bool {
+  last = sent.last() else return false
+  if last.stroke().key() == key { return last.stroke().is_press() }
+  is_down_on_keyboard(sent[..sent.size - 1], key)
 }
 
 // Whether the last that the application saw of the key was a press.

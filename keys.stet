@@ -40,3 +40,9 @@ pub fn Stroke.is_press(self) -> Bool {
 
   @byte < release_bit
 }
+
+pub fn Stroke.is_shift(self) -> Bool {
+  claim result == (@byte is 0x42 | 0x43 | 0xc2 | 0xc3)
+
+  @key() == left_shift or @key() == right_shift
+}

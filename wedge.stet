@@ -12,7 +12,10 @@ pub module
 must not panic
 
 import ./bursts { burst_with, ends_with_enter, last_press_in }
-import ./events { swallows_all_scanners_releases, swallows_only_scanners_releases }
+import ./events {
+  has_true_shifts, swallows_all_scanners_releases, swallows_only_scanners_releases,
+  types_with_true_shifts,
+}
 import ./keys
 import ./layouts
 import ./queue { Queue }
@@ -53,6 +56,9 @@ pub type Filter {
 
   // A scan's releases are kept back.
   claim swallows_all_scanners_releases(@queue.sent())
+
+  // The filter never changes which character a typed key makes, by hiding a Shift or adding one.
+  claim types_with_true_shifts(@queue.sent()) and has_true_shifts(@queue.sent())
 
   claim @last_press == if ends_with_enter(@burst) { none } else { last_press_in(@burst) }
 

@@ -8,14 +8,20 @@ import ../tags { Prefix }
 import ../wedge { Event, Filter, Format, Layout, Scan, Settings }
 import ./reference { char_of }
 
+fn note_shift(stroke: Stroke, edit shifts: Set<u8>) {
+  match stroke.byte {
+    0x42 | 0x43 => shifts.add(stroke.byte)
+    0xc2 | 0xc3 => _ = shifts.swap_remove(stroke.byte - 0x80)
+    else => {}
+  }
+}
+
 fn plain_text(burst: [Stroke], layout: Layout) -> Text {
   var text = "", shifts = Set<u8>()
   for stroke in burst {
-    match stroke.byte {
-      0x42 | 0x43 => shifts.add(stroke.byte)
-      0xc2 | 0xc3 => _ = shifts.swap_remove(stroke.byte - 0x80)
-      0..=0x7f => text.push_char(char_of(layout, stroke.byte, shifts.size > 0) else '∅')
-      else => {}
+    note_shift(stroke, edit shifts)
+    if stroke.byte < 0x80 and stroke.byte is not 0x42 | 0x43 {
+      text.push_char(char_of(layout, stroke.byte, shifts.size > 0) else '∅')
     }
   }
 
@@ -159,18 +165,27 @@ fn random_scan(edit rng: random.Rng, format: Format, start: Duration) -> List<St
   strokes
 }
 
+fn random_keypress(edit rng: random.Rng, at: Duration) -> [Stroke; 2] {
+  key = [u8(0x21), 0x27, 0x20, 0x01, 0x41, 0x42, 0x43, 0x50][rng.below(8)]
+  [Stroke { byte: key, at }, Stroke { byte: key + 0x80, at: at + 1ms * rng.below(200) }]
+}
+
 // A scanner and a typist who share the stream, and sometimes overlap. The clock may be set back.
 fn random_stream(edit rng: random.Rng, format: Format) -> List<Stroke> {
   var strokes = List<Stroke>(), now = 0s
   for _ in 0..12 {
     now += 1ms * rng.below(150)
     if rng.chance(0.5) {
-      strokes.append(random_scan(edit rng, format, now))
-      now = strokes[strokes.size - 1].at
+      scan = random_scan(edit rng, format, now)
+      strokes.extend(scan)
+      now = scan[scan.size - 1].at
+
+      // The typist presses a key in the middle of it.
+      if rng.chance(0.3) {
+        strokes.extend(random_keypress(edit rng, scan[rng.below(scan.size)].at))
+      }
     } else {
-      key = [u8(0x21), 0x27, 0x20, 0x01, 0x41, 0x42, 0x43, 0x50][rng.below(8)]
-      strokes.push(Stroke { byte: key, at: now })
-      strokes.push(Stroke { byte: key + 0x80, at: now + 1ms * rng.below(200) })
+      strokes.extend(random_keypress(edit rng, now))
     }
   }
 
@@ -259,6 +274,17 @@ test "the application never thinks a key is down once it has come up" (seed: u64
       :swallowed(stroke) if stroke.byte >= 0x80 => { expect not down.has(stroke.byte - 0x80) }
       else => {}
     }
+  }
+}
+
+test "a typed key finds the same Shifts down as it would without the filter" (seed: u64) {
+  var rng = random.new(seed), unfiltered = Set<u8>(), filtered = Set<u8>()
+  settings = random_settings(edit rng)
+  for event in run_with_timer(random_stream(edit rng, settings.format), settings) {
+    note_shift(event.stroke(), edit unfiltered)
+    :typed(stroke) = event else continue
+    note_shift(stroke, edit filtered)
+    if stroke.byte < 0x80 and stroke.byte is not 0x42 | 0x43 { expect filtered == unfiltered }
   }
 }
 
