@@ -5,7 +5,8 @@
   last is a GS1 check digit, and Enter. The prefix and the count are settings.
 - **May a tag be just part of a burst?** Here it may not, or another firm's `WATERSKI-12345670`
   would rent out ski 12345670. The price is that a key which a person presses during a scan, or
-  just before it, spoils the scan, and the whole burst is passed on as typing.
+  just before it, spoils the scan, and the whole burst is passed on as typing. A Shift spoils it
+  only if the burst then spells no tag.
 - **Should a prefix with AltGr characters work on every layout?** The key code has no AltGr, so a
   tag can't be read on a layout that needs it, or an accent key, for a character of the prefix, as
   the French one does for `#`. Such a scan is passed on. Letters, digits and `-` work on all five.
@@ -19,6 +20,7 @@
 5. Ordinary typing isn't kept waiting. A key is held only while it could be part of a tag.
 6. No key is left stuck down. If a press was passed on, so is its release.
 7. No bytes or times can crash the filter or make it use more memory.
+8. The filter never changes which character a typed key makes, by hiding a Shift or adding one.
 
 ## Other rules
 - The buffer holds 128 strokes. A burst that needs more, which takes over 20 strokes beyond the
@@ -30,6 +32,8 @@
 - A typist's key may come up during a scan without spoiling it, and that release is passed on. The
   exception is a Shift that comes up while the scanner needs the same Shift down. It looks just like
   the scanner's own release, so the burst may be passed on as typing.
+- A Shift that goes down during a scan, and is still down at its Enter, is passed on with its
+  release. If it was the scanner's own, the application sees a tap of Shift and no character.
 - A Shift that was down before a burst began doesn't affect how the burst is read.
 - A release that has no press is passed on.
 - A stroke that's timed before the last press is taken to mean that the clock was set back. It ends

@@ -80,8 +80,9 @@ code, and is part of the tag's number. `tags.check_digit` works it out.
 ## What's proved
 For any settings, bytes and times:
 - Each stroke comes out as exactly one event, in its original order.
-- A press is kept from the application only as part of a scan, and none of a scan's presses is
-  passed on.
+- A press is kept from the application only as part of a scan. None of a scan's presses is passed
+  on, apart from a Shift that's still down at its Enter, which may be a typist's.
+- Each key that's passed on finds the same Shifts down as it would have without the filter.
 - A release is kept back just if its key's last stroke was a scan's press, and the application
   doesn't have that key down. So a scan's releases stay out of the field, and no key is left stuck.
 - A scan is a whole burst, and never the tail of a longer one. It's fast, and its strokes type a

@@ -8,7 +8,8 @@ import ./tags { Number }
 pub data Scan { number: Number, layout: Layout, enter: Stroke }
 
 // Each stroke comes out as exactly one event. A scan's Enter is its `scan` event, and its other
-// strokes are `swallowed`. Only `typed` strokes are for the application.
+// strokes are `swallowed`, apart from a Shift that's still down then. Only `typed` strokes are for
+// the application.
 pub type Event = typed(Stroke) | swallowed(Stroke) | scan(Scan)
 
 pub fn Event.stroke(self) -> Stroke {
@@ -31,6 +32,7 @@ pub type Keyboard { states: [KeyState; key_count], pub readonly sent: ProofOnly<
     (@states[key] is :typed) == is_down_for_application(@sent, key)
       and (@states[key] is :scanned)
         == (is_down_for_scan(@sent, key) and not is_down_for_application(@sent, key))
+      and (@states[key] is not :up) == is_down_on_keyboard(@sent, key)
   }
 
 pub fn Keyboard.new() -> Keyboard { Keyboard { states: [:up; key_count], sent: proof_only([]) } }
@@ -58,6 +60,8 @@ pub fn Keyboard.route(edit self, stroke: Stroke, is_in_scan: Bool) -> Event {
 
 // Returns the event for a scan's Enter, which is the next stroke in the stream.
 pub fn Keyboard.end_scan(edit self, scan: Scan) -> Event {
+  proved require scan.enter.byte == 0x41
+
   claim result == :scan(scan) and @sent == old @sent + [result]
 
   edit state = @states[scan.enter.key()]
@@ -105,10 +109,13 @@ pub spec fn types_with_true_shifts(sent: [Event]) -> Bool {
     }
 }
 
-// Whether the application has each Shift down just if the keyboard does.
 pub spec fn has_true_shifts(sent: [Event]) -> Bool {
-  is_down_for_application(sent, left_shift) == is_down_on_keyboard(sent, left_shift)
-    and is_down_for_application(sent, right_shift) == is_down_on_keyboard(sent, right_shift)
+  agrees_on(sent, left_shift) and agrees_on(sent, right_shift)
+}
+
+// Whether the application has the key down just if the keyboard does.
+pub spec fn agrees_on(sent: [Event], key: Key) -> Bool {
+  is_down_for_application(sent, key) == is_down_on_keyboard(sent, key)
 }
 
 // Whether the key's last stroke was a press, whoever made it and wherever it went.

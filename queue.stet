@@ -1,7 +1,7 @@
 // The filter's fixed buffers, which turn held strokes into events in their original order.
 
-import ./events { Event, Keyboard, Scan }
-import ./keys { Stroke }
+import ./events { Event, Keyboard, Scan, agrees_on, has_true_shifts, types_with_true_shifts }
+import ./keys { Stroke, left_shift, right_shift }
 import ./layouts { Layout }
 import ./tags { Number }
 
@@ -50,6 +50,7 @@ pub fn Queue.pass_on(edit self) { @empty(is_scan: false) }
 // Makes a scan of the held strokes, the last of which is its Enter.
 pub fn Queue.swallow(edit self, number: Number, layout: Layout) {
   require @stroke_count > 0
+  proved require @strokes[@stroke_count - 1].byte == 0x41
 
   @stroke_count -= 1
   enter = @strokes[@stroke_count]
@@ -60,18 +61,44 @@ pub fn Queue.swallow(edit self, number: Number, layout: Layout) {
 
 fn Queue.empty(edit self, is_scan: Bool) {
   spec start = old @event_count
+  spec held = old @held()
+  spec had_true_shifts = types_with_true_shifts(old @sent()) and has_true_shifts(old @sent())
 
   claim @stroke_count == 0 and @event_count == start + old @stroke_count
   claim every i in 0..start { @outbox[i] == (old @outbox)[i] }
-  claim every i in start..@event_count { @outbox[i].is_for((old @strokes)[i - start], is_scan) }
+  claim every i in start..@event_count {
+    @outbox[i].is_for(held[i - start], is_scan and not leaves_shift_down(held, i - start))
+  }
+
   claim @keyboard.sent == old @keyboard.sent + @outbox[start..@event_count]
+  claim if had_true_shifts { types_with_true_shifts(@sent()) and has_true_shifts(@sent()) }
 
   count = replace(edit @stroke_count, 0)
   for i in 0..count {
-    @outbox[@event_count + i] = @keyboard.route(@strokes[i], is_scan)
+    // Only a scan hides a Shift, and only until a later stroke of that key.
+    invariant if had_true_shifts { types_with_true_shifts(@sent()) }
+    invariant every shift in [left_shift, right_shift] {
+      if had_true_shifts and not agrees_on(@sent(), shift) {
+        is_scan and any j in i..count { held[j].key() == shift }
+      }
+    }
+
+    is_in_scan = is_scan and not leaves_shift_down(@strokes[..count], i)
+    @outbox[@event_count + i] = @keyboard.route(@strokes[i], is_in_scan)
   }
 
   @event_count += count
+}
+
+// Whether the stroke at `at` presses a Shift, and is that key's last. A typist may be holding it
+// for the keys that they type next, so a scan doesn't take it.
+fn leaves_shift_down(strokes: [Stroke], at: Size) -> Bool {
+  require at < strokes.size
+
+  stroke = strokes[at]
+  stroke.is_shift()
+    and stroke.is_press()
+    and strokes[at + 1..].all(later => later.key() != stroke.key())
 }
 
 // Every event so far, including those of earlier calls.

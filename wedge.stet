@@ -134,7 +134,8 @@ fn Filter.on_stroke(edit self, stroke: Stroke) {
   // No stroke is lost, doubled or moved.
   claim comes_out_in_order(strokes, @queue.events(), @held())
 
-  // A press is kept from the application only by a scan, and a scan takes all of its presses.
+  // A press is kept from the application only by a scan, and a scan takes all of its presses, apart
+  // from a Shift that's still down at its end.
   claim types_every_press(@queue.events()) or (is_one_scan(@queue.events()) and @held().is_empty())
 
   // A scan is fast, and its strokes type a valid tag with the number that it reports.
@@ -253,9 +254,17 @@ spec fn types_every_press(out: [Event]) -> Bool {
 }
 
 internal spec fn is_one_scan(out: [Event]) -> Bool {
-  out.last() is some(:scan(_)) and every event in out[..out.size - 1] {
-    event is :swallowed(_) or (event is :typed(stroke) and not stroke.is_press())
+  out.last() is some(:scan(_)) and every i, event in out[..out.size - 1] {
+    event is :swallowed(_)
+      or (event is :typed(stroke) and (not stroke.is_press() or is_last_of_a_shift(out, i)))
   }
+}
+
+// Whether this event is for a Shift, and no later one is for the same key.
+spec fn is_last_of_a_shift(out: [Event], at: Int) -> Bool {
+  event = out.get(at) else return false
+  stroke = event.stroke()
+  stroke.is_shift() and every i in at + 1..out.size { out[i].stroke().key() != stroke.key() }
 }
 
 // Whether the burst is still short and quick enough, and is a tag so far on one of the layouts.

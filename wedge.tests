@@ -142,6 +142,14 @@ test "a Shift that a typist presses during a scan still makes capitals after it"
   expect typed(all) == typing
 }
 
+test "a scanner may keep Shift down until after its Enter" {
+  shift = [Stroke.press(keys.left_shift, 50ms), Stroke.release(keys.left_shift, 100ms)]
+  all = run(
+    scanner("SKI-", layout: :french) + shift[..1] + scanner("12345670\n", 52ms) + shift[1..]
+  )
+  expect numbers(all) == [12345670] and typed(all) == shift
+}
+
 test "the longest tag fits the buffer" {
   settings = Settings { format: Format { prefix: "SNOWSHOE", digits: 18 } }
   all = run(scanner("SNOWSHOE999999999999999995\n", layout: :french), settings)

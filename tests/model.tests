@@ -101,6 +101,12 @@ fn plain_events(strokes: [Stroke], settings: Settings) -> List<Event> {
         if strokes[j].byte < 0x80 { events[j] = :swallowed(strokes[j]) }
       }
 
+      // A Shift that's still down is the application's.
+      for shift in [u8(0x42), 0x43] {
+        j = strokes[..i].find_last_where(other => other.byte % 0x80 == shift) else continue
+        if j >= start and strokes[j].byte == shift { events[j] = :typed(strokes[j]) }
+      }
+
       events[i] = :scan(scan)
     }
   }
