@@ -10,6 +10,16 @@
 - **Should a prefix with AltGr characters work on every layout?** The key code has no AltGr, so a
   tag can't be read on a layout that needs it, or an accent key, for a character of the prefix, as
   the French one does for `#`. Such a scan is passed on. Letters, digits and `-` work on all five.
+- **Should a typist's Shift outlast a scan that uses the same Shift?** Here the scanner's release is
+  passed on, so the typist's next letters are small, as they would be without the filter. Keeping
+  it back would mend that, but would leave Shift stuck if the stream has one release for both.
+- **Should all five layouts be tried by default?** Another barcode that spells a valid tag on a
+  listed layout is taken for that tag. With the defaults, `SKI/12345670` from a US scanner is
+  `SKI-12345670` on the German layout. A shop that has both should leave that layout out.
+- **Do any of the shop's scanners end a tag with Tab, or with two Enters?** A tag that ends with
+  Tab, or with nothing, is passed on. So is a second Enter, which could submit the form.
+- **Can the clock go back?** README.md asks for one that doesn't. If it does, the next stroke frees
+  what's held, but `advance` alone waits for the old deadline.
 
 ## Rules that must always hold
 1. No keystroke is lost, doubled or moved. Each is part of one scan, or is passed on in its order.
@@ -27,17 +37,16 @@
   longest tag's own, is passed on as typing.
 - Whether a burst could be a tag is judged by what it has typed so far. The filter doesn't look
   ahead to see if the rest would fit in the buffer, or if the layout has keys for it.
-- A tag has to end with Enter. One that ends with Tab, or with nothing, is passed on.
 - A scan is reported when its Enter goes down. Its last releases are swallowed when they come.
 - A typist's key may come up during a scan without spoiling it, and that release is passed on. The
   exception is a Shift that comes up while the scanner needs the same Shift down. It looks just like
   the scanner's own release, so the burst may be passed on as typing.
 - A Shift that goes down during a scan, and is still down at its Enter, is passed on with its
   release. If it was the scanner's own, the application sees a tap of Shift and no character.
-- A Shift that was down before a burst began doesn't affect how the burst is read.
+- A Shift that was down before a burst began doesn't affect how the burst is read. One that a typist
+  presses during it can change which layout is reported, but never the number.
+- A key that repeats counts as a press each time. So a Shift that repeats faster than `max_gap` is a
+  burst, whose repeats may wait for `max_hold`, and which can spoil a scan.
 - A release that has no press is passed on.
 - A stroke that's timed before the last press is taken to mean that the clock was set back. It ends
   the burst, and what was held is passed on.
-- Another barcode that spells a valid tag on one of the listed layouts is taken for that tag. For
-  example, `Z12345670` from a US scanner is `Y12345670` on the German layout. A shop that has both
-  should leave that layout out of its list.

@@ -73,7 +73,7 @@ code, and is part of the tag's number. `tags.check_digit` works it out.
 |-|-|-|
 | `format.prefix` | `"SKI-"` | Up to 8 printable ASCII characters, in either case. It may be empty. |
 | `format.digits` | 8 | From 2 to 18, with the check digit. |
-| `layouts` | `[:us, :german, :french, :czech, :dvorak]` | The layouts to try, in order. Put the computer's own first, and a scan that reports another shows that the scanner is set wrongly. |
+| `layouts` | `[:us, :german, :french, :czech, :dvorak]` | The layouts to try, in order. Put the computer's own first, and scans that keep reporting another show that the scanner is set wrongly. |
 | `max_gap` | 30ms | Also how long a lone key waits, if it could start a tag, as Shift and S can. Other keys don't wait. |
 | `max_hold` | 500ms | The longest that any stroke is held. |
 
@@ -84,7 +84,8 @@ For any settings, bytes and times:
   on, apart from a Shift that's still down at its Enter, which may be a typist's.
 - Each key that's passed on finds the same Shifts down as it would have without the filter.
 - A release is kept back just if its key's last stroke was a scan's press, and the application
-  doesn't have that key down. So a scan's releases stay out of the field, and no key is left stuck.
+  doesn't have that key down. So no key is left stuck, and a scan's releases stay out of the field,
+  unless a typist has the same key down.
 - A scan is a whole burst, and never the tail of a longer one. It's fast, and its strokes type a
   valid tag with the number that it reports. Its layout is the first listed one that fits.
 - A clean scan is always recognized, with its own number, on any listed layout and whatever came
@@ -100,6 +101,8 @@ For any settings, bytes and times:
 - `feed`, `advance` and `flush` never panic, allocate or loop forever.
 
 **Where the proofs stop.**
+- The stream doesn't say who pressed a key. If a typist holds the Shift that the scanner uses, the
+  scanner's release ends it, as it would without the filter, and their next letters are small.
 - "Types" means by the tables in layouts.stet. All that's proved of those is that only Enter types
   a newline, and that each digit is on the same key in every layout.
 - "The start of a tag" is about the characters so far. It doesn't say that the rest would fit in the
