@@ -179,3 +179,45 @@ test "a clock that's set back ends the burst, even if a release is the first to 
   all = run(key + scanner(tag, 1010ms))
   expect numbers(all) == [12345670] and typed(all) == key
 }
+
+test "a scanner's second Enter is swallowed as it's fed" {
+  // The first Enter goes down at 60ms.
+  strokes = scanner("SKI-73513537\n\n")
+  var filter = Filter.new()
+  for stroke in strokes[..30] { expect filter.feed(stroke).is_empty() }
+  scanned = copy filter.feed(strokes[30])
+  enter = Stroke.press(keys.enter, 60ms)
+  expect scanned.last() == :scan(Scan { number: 73513537, layout: :us, enter })
+  expect typed(scanned).is_empty()
+  expect strokes[31..].map(stroke => stroke.at) == [62ms, 64ms, 66ms]
+  for stroke in strokes[31..] { expect filter.feed(stroke) == [:swallowed(stroke)] }
+}
+
+test "a scan takes only one more Enter" {
+  all = run(scanner("SKI-73513537\n\n\n"))
+  expect numbers(all) == [73513537] and typed(all) == scanner("\n", 68ms)
+}
+
+test "a second Enter has to be less than a gap after the first, whatever the driver calls between" {
+  (down_at, is_swallowed) = each((89ms, true), (90ms - 1us, true), (90ms, false), (59ms, false))
+  var filter = Filter.new()
+  for stroke in scanner("SKI-73513537\n") { _ = filter.feed(stroke) }
+  expect filter.advance(80ms).is_empty() and filter.deadline() is none
+  if each(false, true) { expect filter.flush().is_empty() }
+  for stroke in [Stroke.press(keys.enter, down_at), Stroke.release(keys.enter, 150ms)] {
+    expect filter.feed(stroke) == [if is_swallowed { :swallowed(stroke) } else { :typed(stroke) }]
+  }
+}
+
+test "an Enter is passed on if any other press came after the scan" {
+  // A is passed on at once, and S and Shift are held.
+  key: keys.Key = each(0x20, 0x21, keys.left_shift)
+  typing = playback.strokes("\n", :us, 80ms, 5ms)
+  between = [Stroke.press(key, 70ms), Stroke.release(key, 75ms)]
+  all = run(scanner("SKI-73513537\n") + between + typing)
+  expect numbers(all) == [73513537] and typed(all) == between + typing
+}
+
+test "both Enters of a burst that isn't a scan are passed on" {
+  expect is_all_typing(scanner("SKI-73513538\n\n"))
+}
