@@ -139,6 +139,13 @@ spec fn is_down_for_scan(sent: [Event], key: Key) -> Bool {
   last is :scan(_) or (last is :swallowed(stroke) and stroke.is_press())
 }
 
+// If the last press ended a scan, returns when that was.
+pub spec fn scan_end_in(sent: [Event]) -> Duration? {
+  last = try sent.last()
+  if last is :scan(scan) { return scan.enter.at }
+  if last.stroke().is_press() { none } else { scan_end_in(sent[..sent.size - 1]) }
+}
+
 // Whether this is the stroke's event, and a press is swallowed just if it's in a scan.
 internal spec fn Event.is_for(self, stroke: Stroke, is_in_scan: Bool) -> Bool {
   if stroke.is_press() {

@@ -2,6 +2,7 @@
 // filter's public calls as a driver would.
 
 import ./bursts { ends_with_enter, goes_on }
+import ./keys { Key, enter }
 import ./reading { a_misfit_is_final, layouts_agree_on_the_number, text_of }
 import ./wedge {
   Event, Filter, Format, Layout, Settings, Stroke, comes_out_in_order, could_be_scan, first_fit,
@@ -30,6 +31,10 @@ pub fn feed_clean_scan(
 
   // The scan has the tag's own number, even if it was read on another layout than the scanner's.
   claim result.last() is some(:scan(scan)) and scan.number == number
+
+  // It leaves the filter ready for `feed_extra_enter`.
+  claim filter.open_scan_end() == strokes[strokes.size - 1].at
+  claim filter.settings == old filter.settings
 
   for i, times in ticks {
     invariant filter.settings == old filter.settings
@@ -63,13 +68,42 @@ pub fn feed_clean_scan(
   events
 }
 
-// Shows that the rule above isn't empty, since a real scan meets its conditions.
-pub fn feed_example() -> List<Event> {
-  claim result.last() is some(:scan(scan)) and scan.number == 17
+// A call that presses no key.
+pub type QuietCall = release(Key, Duration) | advance(Duration) | flush
+
+// An Enter that comes straight after a scan never reaches the form, whatever keys come up between
+// them and whatever else the driver calls. Returns the events for that Enter.
+pub fn feed_extra_enter(edit filter: Filter, calls: [QuietCall], at: Duration) -> List<Event> {
+  proved require filter.open_scan_end() is some(end) and 0s <= at - end < filter.settings.max_gap
+
+  claim result == [:swallowed(Stroke { byte: 0x41, at })] and filter.held().is_empty()
+
+  // The scan takes no further one.
+  claim filter.open_scan_end() is none
+
+  for call in calls {
+    invariant filter.settings == old filter.settings
+    invariant filter.open_scan_end() == (old filter).open_scan_end()
+
+    match call {
+      :release(key, now) => _ = filter.feed(Stroke.release(key, now))
+      :advance(now) => _ = filter.advance(now)
+      :flush => _ = filter.flush()
+    }
+  }
+
+  copy filter.feed(Stroke.press(enter, at))
+}
+
+// Shows that the rules above aren't empty, since a real scan meets their conditions.
+pub fn feed_example() -> (List<Event>, List<Event>) {
+  claim result.0.last() is some(:scan(scan)) and scan.number == 17
+  claim result.1 == [:swallowed(Stroke { byte: 0x41, at: 12ms })]
 
   var filter = Filter.new(Settings { format: Format { prefix: "", digits: 2 }, layouts: [:us] })
   strokes: List<Stroke> = [Stroke.press(0x01, 0s), Stroke.press(0x07, 4ms), Stroke.press(0x41, 8ms)]
-  feed_clean_scan(edit filter, strokes, [[2ms, 4ms], []], :us, 17)
+  scanned = feed_clean_scan(edit filter, strokes, [[2ms, 4ms], []], :us, 17)
+  (scanned, feed_extra_enter(edit filter, [:release(enter, 10ms), :flush], 12ms))
 }
 
 // Whether the strokes are one quick burst, which types the tag with this number on a listed layout.

@@ -13,7 +13,7 @@ must not panic
 
 import ./bursts { burst_with, ends_with_enter, last_press_in }
 import ./events {
-  has_true_shifts, swallows_all_scanners_releases, swallows_only_scanners_releases,
+  has_true_shifts, scan_end_in, swallows_all_scanners_releases, swallows_only_scanners_releases,
   types_with_true_shifts,
 }
 import ./keys
@@ -135,8 +135,12 @@ fn Filter.on_stroke(edit self, stroke: Stroke) {
   claim comes_out_in_order(strokes, @queue.events(), @held())
 
   // A press is kept from the application only by a scan, and a scan takes all of its presses, apart
-  // from a Shift that's still down at its end.
-  claim types_every_press(@queue.events()) or (is_one_scan(@queue.events()) and @held().is_empty())
+  // from a Shift that's still down at its end. It also takes an Enter that comes straight after it.
+  claim if (old self).is_scans_extra_enter(stroke) {
+    @queue.events() == [:swallowed(stroke)] and @held().is_empty()
+  } else {
+    types_every_press(@queue.events()) or (is_one_scan(@queue.events()) and @held().is_empty())
+  }
 
   // A scan is fast, and its strokes type a valid tag with the number that it reports.
   claim if @queue.events().last() is some(:scan(scan)) {
@@ -265,6 +269,18 @@ spec fn is_last_of_a_shift(out: [Event], at: Int) -> Bool {
   event = out.get(at) else return false
   stroke = event.stroke()
   stroke.is_shift() and every i in at + 1..out.size { out[i].stroke().key() != stroke.key() }
+}
+
+// Whether the stroke presses Enter, and the press before it ended a scan less than a gap ago.
+spec fn Filter.is_scans_extra_enter(self, stroke: Stroke) -> Bool {
+  stroke.byte == 0x41
+    and @open_scan_end() is some(end)
+    and 0s <= stroke.at - end < @settings.max_gap
+}
+
+// If the last press that was fed ended a scan, returns when. What's held starts with a later press.
+internal spec fn Filter.open_scan_end(self) -> Duration? {
+  if @held().is_empty() { scan_end_in(@queue.sent()) } else { none }
 }
 
 // Whether the burst is still short and quick enough, and is a tag so far on one of the layouts.

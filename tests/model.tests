@@ -108,6 +108,12 @@ fn plain_events(strokes: [Stroke], settings: Settings) -> List<Event> {
       }
 
       events[i] = :scan(scan)
+
+      // The very next press is the scan's too, if it's an Enter that comes within a gap.
+      next = i + 1 + (strokes[i + 1..].find_where(other => other.byte < 0x80) else continue)
+      if strokes[next].byte == 0x41 and 0s <= strokes[next].at - stroke.at < settings.max_gap {
+        events[next] = :swallowed(strokes[next])
+      }
     }
   }
 
@@ -147,12 +153,22 @@ fn random_settings(edit rng: random.Rng) -> Settings {
   }
 }
 
+// What a scanner may be set to send after each label.
+const endings: List<Text> = ["\n", "\n\n"]
+
+// Returns a label without its ending. Its check digit is right, or else it's any digit.
+fn random_label(edit rng: random.Rng, format: Format, is_checked: Bool) -> Text {
+  body = rng.below(10.pow(format.digits - 1)).zero_pad(format.digits - 1)
+  labels = List.filled_by(10, digit => "{format.prefix}{body}{digit}")
+  valid = labels.filter(label => plain_number("{label}\n", format) is not none)
+  if is_checked { valid[0] } else { labels[rng.below(10)] }
+}
+
 // A scanner's burst, which may have a wrong check digit, or a stroke lost, repeated or changed.
 fn random_scan(edit rng: random.Rng, format: Format, start: Duration) -> List<Stroke> {
-  body = rng.below(10.pow(format.digits - 1)).zero_pad(format.digits - 1)
-  texts = List.filled_by(10, digit => "{format.prefix}{body}{digit}\n")
-  valid = texts.filter(text => plain_number(text, format) is not none)
-  text = if rng.chance(0.8) { valid[0] } else { texts[rng.below(10)] }
+  is_checked = rng.chance(0.8)
+  var text = random_label(edit rng, format, is_checked) + endings[rng.below(endings.size)]
+  if rng.chance(0.2) { text += endings[rng.below(endings.size)] }
   step = 1ms * rng.below(5)
 
   // Only the US layouts have a key for every character that a prefix may have.
@@ -259,15 +275,37 @@ test "a stroke comes out as soon as its burst can't be a tag, and no sooner" (se
 }
 
 test "the random streams have both scans and near misses" {
-  var rng = random.new(1), scans = 0, misses = 0
+  var rng = random.new(1), scans = 0, misses = 0, extra_enters = 0
   for _ in 0..30 {
     settings = random_settings(edit rng)
     events = plain_events(random_stream(edit rng, settings.format), settings)
     scans += events.count(event => event is :scan(_))
     misses += events.count(event => event is :typed(stroke) and stroke.byte == 0x41)
+    extra_enters += events.count(event => event is :swallowed(stroke) and stroke.byte == 0x41)
   }
 
-  expect scans > 30 and misses > 30
+  expect scans > 30 and misses > 30 and extra_enters > 10
+}
+
+test "clean scans put nothing in the form, however they end and however close they come" (
+  seed: u64,
+) {
+  var rng = random.new(seed), strokes = List<Stroke>(), labels = List<Text>(), now = 0s
+  for _ in 0..8 {
+    label = random_label(edit rng, Format {}, is_checked: true)
+    text = label + endings[rng.below(endings.size)]
+    strokes.extend(playback.strokes(text, Layout.all[rng.below(5)], now, 1ms * rng.below(8)))
+    labels.push(label)
+    now = strokes[strokes.size - 1].at + 1ms * rng.below(40)
+  }
+
+  var scanned = List<Text>()
+  for event in run_with_timer(strokes, Settings {}) {
+    expect event is not :typed(_)
+    if event is :scan(scan) { scanned.push(Format {}.label(scan.number)) }
+  }
+
+  expect scanned == labels
 }
 
 test "the application never thinks a key is down once it has come up" (seed: u64) {
