@@ -16,8 +16,8 @@
 - **Should all five layouts be tried by default?** Another barcode that spells a valid tag on a
   listed layout is taken for that tag. With the defaults, `SKI/12345670` from a US scanner is
   `SKI-12345670` on the German layout. A shop that has both should leave that layout out.
-- **Do any of the shop's scanners end a tag with Tab, or with two Enters?** A tag that ends with
-  Tab, or with nothing, is passed on. So is a second Enter, which could submit the form.
+- **Do any of the shop's scanners end a tag with Tab?** A tag that ends with Tab, or with nothing,
+  is passed on.
 - **Can the clock go back?** README.md asks for one that doesn't. If it does, the next stroke frees
   what's held, but `advance` alone waits for the old deadline.
 
@@ -25,8 +25,8 @@
 1. No keystroke is lost, doubled or moved. Each is part of one scan, or is passed on in its order.
 2. No keystroke is held longer than the set delay, as long as the clock is advanced.
 3. A burst is a scan only if it's fast and forms a valid tag, and the scan has that tag's number.
-4. A tag that's scanned cleanly never reaches the name field, whichever of the listed layouts the
-   scanner is set to.
+4. A tag that's scanned cleanly puts nothing in the form, whichever of the listed layouts the
+   scanner is set to, and whether it ends with one Enter or two.
 5. Ordinary typing isn't kept waiting. A key is held only while it could be part of a tag.
 6. No key is left stuck down. If a press was passed on, so is its release.
 7. No bytes or times can crash the filter or make it use more memory.

@@ -69,6 +69,12 @@ ends it. It's a scan if it takes less than `max_hold`, and on one of the layouts
 types the prefix, the digits and Enter. The last digit has to be a GS1 check digit, as on an EAN
 code, and is part of the tag's number. `tags.check_digit` works it out.
 
+**An extra Enter.** A scan is reported as soon as its ending key goes down. If the very next press
+is Enter, and comes less than `max_gap` after that one, it's swallowed as part of the scan. Releases,
+`advance` and `flush` in between make no difference, but any other press does, even of a Shift. A
+scan takes only one such Enter. The stream can't say who pressed it, so a person's Enter at that
+moment is swallowed too, and they have to press it again.
+
 | Setting | Default | Meaning |
 |-|-|-|
 | `format.prefix` | `"SKI-"` | Up to 8 printable ASCII characters, in either case. It may be empty. |
@@ -82,6 +88,9 @@ For any settings, bytes and times:
 - Each stroke comes out as exactly one event, in its original order.
 - A press is kept from the application only as part of a scan. None of a scan's presses is passed
   on, apart from a Shift that's still down at its Enter, which may be a typist's.
+- An extra Enter, as described above, is always swallowed at once, whatever releases and calls come
+  between it and its scan. No other press is swallowed once a scan has been reported, until the next
+  scan.
 - Each key that's passed on finds the same Shifts down as it would have without the filter.
 - A release is kept back just if its key's last stroke was a scan's press, and the application
   doesn't have that key down. So no key is left stuck, and a scan's releases stay out of the field,
@@ -107,8 +116,9 @@ For any settings, bytes and times:
   a newline, and that each digit is on the same key in every layout.
 - "The start of a tag" is about the characters so far. It doesn't say that the rest would fit in the
   buffer, or that the layout has keys for the rest of the prefix.
-- The rule about a clean scan, in proved.stet, is proved through `feed` and `advance` themselves.
-  The other claims about a call's events are on the private functions that the three calls wrap.
+- The rules about a clean scan and its extra Enter, in proved.stet, are proved through the public
+  calls themselves. The other claims about a call's events are on the private functions that the
+  three calls wrap.
 
 ## What's only tested
 - The layouts' tables. Every cell is compared with X11's layouts, which tests/xkb has a copy of,

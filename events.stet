@@ -7,9 +7,9 @@ import ./tags { Number }
 // `layout` is the first of the filter's layouts on which the burst is a tag.
 pub data Scan { number: Number, layout: Layout, enter: Stroke }
 
-// Each stroke comes out as exactly one event. A scan's Enter is its `scan` event, and its other
-// strokes are `swallowed`, apart from a Shift that's still down then. Only `typed` strokes are for
-// the application.
+// Each stroke comes out as exactly one event. The Enter that ends a tag is its `scan` event. The
+// scan's other strokes are `swallowed`, which includes an extra Enter straight after it, but not a
+// Shift that's still down at its end. Only `typed` strokes are for the application.
 pub type Event = typed(Stroke) | swallowed(Stroke) | scan(Scan)
 
 pub fn Event.stroke(self) -> Stroke {

@@ -1,6 +1,8 @@
 // The filter's fixed buffers, which turn held strokes into events in their original order.
 
-import ./events { Event, Keyboard, Scan, agrees_on, has_true_shifts, types_with_true_shifts }
+import ./events {
+  Event, Keyboard, Scan, agrees_on, has_true_shifts, scan_end_in, types_with_true_shifts,
+}
 import ./keys { Stroke, left_shift, right_shift }
 import ./layouts { Layout }
 import ./tags { Number }
@@ -59,6 +61,9 @@ pub fn Queue.swallow(edit self, number: Number, layout: Layout) {
   @event_count += 1
 }
 
+// Swallows the held strokes, as the tail of a scan that has been reported already.
+pub fn Queue.add_to_last_scan(edit self) { @empty(is_scan: true) }
+
 fn Queue.empty(edit self, is_scan: Bool) {
   spec start = old @event_count
   spec held = old @held()
@@ -72,6 +77,7 @@ fn Queue.empty(edit self, is_scan: Bool) {
 
   claim @keyboard.sent == old @keyboard.sent + @outbox[start..@event_count]
   claim if had_true_shifts { types_with_true_shifts(@sent()) and has_true_shifts(@sent()) }
+  claim scan_end_in(@sent()) == scan_end_after(scan_end_in(old @sent()), held)
 
   count = replace(edit @stroke_count, 0)
   for i in 0..count {
@@ -82,6 +88,8 @@ fn Queue.empty(edit self, is_scan: Bool) {
         is_scan and any j in i..count { held[j].key() == shift }
       }
     }
+
+    invariant scan_end_in(@sent()) == scan_end_after(scan_end_in(old @sent()), held[..i])
 
     is_in_scan = is_scan and not leaves_shift_down(@strokes[..count], i)
     @outbox[@event_count + i] = @keyboard.route(@strokes[i], is_in_scan)
@@ -99,6 +107,11 @@ fn leaves_shift_down(strokes: [Stroke], at: Size) -> Bool {
   stroke.is_shift()
     and stroke.is_press()
     and strokes[at + 1..].all(later => later.key() != stroke.key())
+}
+
+// Releases leave a scan open to one more Enter, and any press closes it.
+spec fn scan_end_after(end: Duration?, strokes: [Stroke]) -> Duration? {
+  if any stroke in strokes { stroke.is_press() } { none } else { end }
 }
 
 // Every event so far, including those of earlier calls.

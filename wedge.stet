@@ -4,7 +4,8 @@
 // return the events that are ready. The filter reads no clock and allocates nothing after `new`.
 //
 // A burst is a run of presses that each come less than `max_gap` after the one before. Enter ends
-// it. The filter holds a burst for as long as it could still be a tag, and passes on all else.
+// it. The filter holds a burst for as long as it could still be a tag, and passes on all else. A
+// scan also takes one more Enter, if that's the next press and comes within `max_gap`.
 
 pub module
 
@@ -45,6 +46,8 @@ pub type Filter {
   pub readonly settings: Settings,
   // This is none before the first press, and once a stroke has ended the burst.
   last_press: Duration?,
+  // When the latest scan ended, until another key is pressed.
+  scan_end: Duration?,
   // What the held strokes spell.
   reading: Reading,
   queue: Queue,
@@ -61,6 +64,7 @@ pub type Filter {
   claim types_with_true_shifts(@queue.sent()) and has_true_shifts(@queue.sent())
 
   claim @last_press == if ends_with_enter(@burst) { none } else { last_press_in(@burst) }
+  claim @scan_end == @open_scan_end()
 
   // What's held is a whole burst, is fast, and is the start of a tag.
   claim if not @held().is_empty() {
@@ -82,6 +86,7 @@ pub fn Filter.new(take settings: Settings = Settings {}) -> Filter {
   Filter {
     settings,
     last_press: none,
+    scan_end: none,
     reading: Reading.new(),
     queue: Queue.new(),
     burst: proof_only([]),
@@ -175,6 +180,7 @@ fn Filter.on_stroke(edit self, stroke: Stroke) {
 
   @queue.forget_events()
   is_in_burst = @is_in_burst(stroke.at)
+  is_extra_enter = stroke.byte == keys.enter and @is_just_after_scan(stroke.at)
   if not is_in_burst or @is_due(stroke.at) or @queue.is_full() { @queue.pass_on() }
 
   @burst = proof_only(burst_with(@burst, stroke, @settings.max_gap))
@@ -182,6 +188,7 @@ fn Filter.on_stroke(edit self, stroke: Stroke) {
   if starts_burst { @reading = Reading.new() }
   if stroke.is_press() {
     @last_press = if stroke.key() == keys.enter { none } else { stroke.at }
+    @scan_end = none
   } else if not is_in_burst {
     @last_press = none
   }
@@ -189,11 +196,14 @@ fn Filter.on_stroke(edit self, stroke: Stroke) {
   // Once some of a burst has been passed on, the rest of it can't be a scan.
   could_be_tag = starts_burst or not @queue.held().is_empty()
   @queue.hold(stroke)
-  if could_be_tag
+  if is_extra_enter {
+    @queue.add_to_last_scan()
+  } else if could_be_tag
       and @reading.extended(@queue.held(), @settings.format, @settings.layouts) is some(next) {
     @reading = next
     if next.progress.is_complete {
       @queue.swallow(next.progress.number, @settings.layouts[next.choice])
+      @scan_end = stroke.at
     }
   } else {
     @queue.pass_on()
@@ -238,6 +248,10 @@ fn Filter.is_due(self, now: Duration) -> Bool { @deadline() is some(deadline) an
 // A time before the last press means that the clock was set back, so the pause can't be measured.
 fn Filter.is_in_burst(self, at: Duration) -> Bool {
   @last_press is some(last) and last <= at < last + @settings.max_gap
+}
+
+fn Filter.is_just_after_scan(self, at: Duration) -> Bool {
+  @scan_end is some(end) and 0s <= at - end < @settings.max_gap
 }
 
 // The claims are written in terms of these definitions, which are never compiled.
