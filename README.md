@@ -62,7 +62,7 @@ filter's own buffer, so they last until the next call.
 **The key code.** A stroke is one byte, which names a place on the keyboard. Bit 7 is set for a
 release, bits 6 to 4 are the row, and bits 3 to 0 are the column. Row 0 is the digits, so 0x01 is
 the 1 key, and 0x10, 0x20 and 0x30 are a US keyboard's Q, A and Z. Space is 0x40, Enter is 0x41,
-and the Shifts are 0x42 and 0x43. Every other byte is accepted too.
+the Shifts are 0x42 and 0x43, and Tab is 0x44. Every other byte is accepted too.
 
 **What counts as a scan.** A burst is a run of presses that are less than `max_gap` apart, and Enter
 ends it. It's a scan if it takes less than `max_hold`, and on one of the layouts the whole of it
@@ -112,8 +112,9 @@ For any settings, bytes and times:
 **Where the proofs stop.**
 - The stream doesn't say who pressed a key. If a typist holds the Shift that the scanner uses, the
   scanner's release ends it, as it would without the filter, and their next letters are small.
-- "Types" means by the tables in layouts.stet. All that's proved of those is that only Enter types
-  a newline, and that each digit is on the same key in every layout.
+- "Types" means by the tables in layouts.stet. All that's proved of those is that just Enter types
+  a newline and just Tab a tab, with or without Shift, and that each digit is on the same key in
+  every layout.
 - "The start of a tag" is about the characters so far. It doesn't say that the rest would fit in the
   buffer, or that the layout has keys for the rest of the prefix.
 - The rules about a clean scan and its extra Enter, in proved.stet, are proved through the public

@@ -19,6 +19,7 @@ pub const space: Key = 0x40
 pub const enter: Key = 0x41
 pub const left_shift: Key = 0x42
 pub const right_shift: Key = 0x43
+pub const tab: Key = 0x44
 
 const release_bit: u8 = 0x80
 

@@ -7,9 +7,10 @@ import ./keys { Key, key_count, row_size }
 pub type Layout = us | german | french | czech | dvorak
 
 // Returns none for a key that doesn't type a character by itself, such as Shift or an accent.
-// Enter types '\n'.
+// Enter types '\n', and Tab types '\t'.
 pub fn Layout.char(self, key: Key, is_shifted: Bool) -> Char? {
   claim (result == '\n') == (key == 0x41)
+  claim (result == '\t') == (key == 0x44)
 
   // Every layout has its digits on the same keys.
   claim if result is some(digit) and digit is '0'..='9' {
@@ -66,5 +67,6 @@ fn level(rows: [Str; 4]) -> Level {
 
   typed[keys.space] = ' '
   typed[keys.enter] = '\n'
+  typed[keys.tab] = '\t'
   typed
 }

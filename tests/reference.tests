@@ -21,6 +21,7 @@ fn read_table() -> Map<(Layout, Int, Bool), Char> {
     for level, is_shifted in [false, true] {
       table[(layout, 0x40, is_shifted)] = ' '
       table[(layout, 0x41, is_shifted)] = '\n'
+      table[(layout, 0x44, is_shifted)] = '\t'
       for line in lines[1..] {
         cells = line.words().list()
         key = cells[0].parse_digits(16) else panic("a line starts with its key")
