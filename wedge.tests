@@ -221,3 +221,35 @@ test "an Enter is passed on if any other press came after the scan" {
 test "both Enters of a burst that isn't a scan are passed on" {
   expect is_all_typing(scanner("SKI-73513538\n\n"))
 }
+
+test "a tag may end with Tab" {
+  tab = [Stroke { byte: 0x44, at: 92ms }, Stroke { byte: 0xc4, at: 94ms }]
+  all = run(scanner("SKI-12345670", layout: :french) + tab)
+  expect all.filter(event => event is not :swallowed(_))
+    == [:scan(Scan { number: 12345670, layout: :french, enter: tab[0] })]
+}
+
+test "a scan that ends with Tab takes one Enter, and no scan takes a further Tab" {
+  (ending, further) = each(("\t\n", ""), ("\t", "\t"), ("\n", "\t"), ("\t\n", "\n"))
+  scanned = scanner("SKI-12345670{ending}", layout: :french)
+  rest = scanner(further, 2ms * scanned.size)
+  all = run(scanned + rest)
+  scan = Scan { number: 12345670, layout: :french, enter: scanned[46] }
+  expect all.filter(event => event is :scan(_)) == [:scan(scan)] and typed(all) == rest
+}
+
+test "scans may follow each other with no pause, however they end" {
+  all = run(scanner("SKI-73513537\tSKI-12345670\n\nSKI-73513537\t"))
+  expect numbers(all) == [73513537, 12345670, 73513537] and typed(all).is_empty()
+}
+
+test "the Tab and the Enter of a burst that isn't a scan are passed on" {
+  expect is_all_typing(scanner("SKI-73513538\t\n"))
+}
+
+test "a person's Tab is passed on at once, after what was held" {
+  var filter = Filter.new()
+  (s, tab) = (Stroke.press(0x21, 0s), Stroke.press(0x44, 10ms))
+  expect filter.feed(s).is_empty()
+  expect filter.feed(tab) == [:typed(s), :typed(tab)] and filter.deadline() is none
+}
