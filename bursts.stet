@@ -10,12 +10,13 @@ pub spec fn burst_with(burst: [Stroke], stroke: Stroke, max_gap: Duration) -> [S
 
 // Whether a stroke at this time would belong to the burst.
 pub spec fn goes_on(burst: [Stroke], at: Duration, max_gap: Duration) -> Bool {
-  not ends_with_enter(burst) and last_press_in(burst) is some(last) and last <= at < last + max_gap
+  not has_ended(burst) and last_press_in(burst) is some(last) and last <= at < last + max_gap
 }
 
-pub spec fn ends_with_enter(burst: [Stroke]) -> Bool {
-  burst.last() is some(last) and last.byte == 0x41
-}
+pub spec fn has_ended(burst: [Stroke]) -> Bool { burst.last() is some(last) and is_ending(last) }
+
+// Whether the stroke presses Enter or Tab.
+pub spec fn is_ending(stroke: Stroke) -> Bool { stroke.byte is 0x41 | 0x44 }
 
 pub spec fn last_press_in(strokes: [Stroke]) -> Duration? {
   last = try strokes.last()

@@ -1,7 +1,7 @@
 // Rules about a whole run of calls. These functions are only here to be proved, and they use the
 // filter's public calls as a driver would.
 
-import ./bursts { ends_with_enter, goes_on }
+import ./bursts { has_ended, goes_on }
 import ./keys { Key, enter }
 import ./reading { a_misfit_is_final, layouts_agree_on_the_number, text_of }
 import ./wedge {
@@ -95,22 +95,29 @@ pub fn feed_extra_enter(edit filter: Filter, calls: [QuietCall], at: Duration) -
   copy filter.feed(Stroke.press(enter, at))
 }
 
-// Shows that the rules above aren't empty, since a real scan meets their conditions.
-pub fn feed_example() -> (List<Event>, List<Event>) {
+// Shows that the rules above aren't empty, since a real scan meets their conditions, with either
+// ending key.
+pub fn feed_example(ending: Key) -> (List<Event>, List<Event>) {
+  proved require ending is 0x41 | 0x44
+
   claim result.0.last() is some(:scan(scan)) and scan.number == 17
   claim result.1 == [:swallowed(Stroke { byte: 0x41, at: 12ms })]
 
   var filter = Filter.new(Settings { format: Format { prefix: "", digits: 2 }, layouts: [:us] })
-  strokes: List<Stroke> = [Stroke.press(0x01, 0s), Stroke.press(0x07, 4ms), Stroke.press(0x41, 8ms)]
+  strokes: List<Stroke> = [
+    Stroke.press(0x01, 0s),
+    Stroke.press(0x07, 4ms),
+    Stroke.press(ending, 8ms),
+  ]
   scanned = feed_clean_scan(edit filter, strokes, [[2ms, 4ms], []], :us, 17)
-  (scanned, feed_extra_enter(edit filter, [:release(enter, 10ms), :flush], 12ms))
+  (scanned, feed_extra_enter(edit filter, [:release(ending, 10ms), :flush], 12ms))
 }
 
 // Whether the strokes are one quick burst, which types the tag with this number on a listed layout.
 spec fn is_clean_scan(strokes: [Stroke], settings: Settings, layout: Layout, number: Int) -> Bool {
   2 <= strokes.size <= 128
     and strokes[0].is_press()
-    and ends_with_enter(strokes)
+    and has_ended(strokes)
     and (every i in 1..strokes.size {
       goes_on(strokes[..i], strokes[i].at, settings.max_gap)
         and strokes[i].at < strokes[0].at + settings.max_hold

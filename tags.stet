@@ -76,7 +76,7 @@ internal fn Progress.after(self, char: Char, format: Format) -> Progress? {
 
 // The claims are written in terms of these definitions, which are never compiled.
 
-// Whether the text is the tag with this number, and then Enter.
+// Whether the text is the tag with this number, and then Enter or Tab.
 pub spec fn Format.is_tag(self, text: [Char], number: Int) -> Bool {
   text.size == @prefix.size + @digits + 1
     and @can_start_with(text)
@@ -101,7 +101,7 @@ pub spec fn Format.can_start_with(self, text: [Char]) -> Bool {
     } else if i < @prefix.size + @digits {
       char is '0'..='9'
     } else {
-      char == '\n'
+      char is '\n' | '\t'
     }
   }
 }

@@ -15,6 +15,8 @@ test check_digit {
 
 test number_of {
   "SKI-12345670\n"   => 12345670
+  "SKI-12345670\t"   => 12345670
+  "SKI-12345670\t\n" => none
   "ski-12345670\n"   => 12345670
   "SKI-00000000\n"   => 0
   "SKI-12345671\n"   => none

@@ -12,7 +12,7 @@ pub module
 // No bytes or times can crash the filter. This also covers the modules that it imports.
 must not panic
 
-import ./bursts { burst_with, ends_with_enter, last_press_in }
+import ./bursts { burst_with, has_ended, is_ending, last_press_in }
 import ./events {
   has_true_shifts, scan_end_in, swallows_all_scanners_releases, swallows_only_scanners_releases,
   types_with_true_shifts,
@@ -63,7 +63,7 @@ pub type Filter {
   // The filter never changes which character a typed key makes, by hiding a Shift or adding one.
   claim types_with_true_shifts(@queue.sent()) and has_true_shifts(@queue.sent())
 
-  claim @last_press == if ends_with_enter(@burst) { none } else { last_press_in(@burst) }
+  claim @last_press == if has_ended(@burst) { none } else { last_press_in(@burst) }
   claim @scan_end == @open_scan_end()
 
   // What's held is a whole burst, is fast, and is the start of a tag.
@@ -166,11 +166,17 @@ fn Filter.on_stroke(edit self, stroke: Stroke) {
   // A burst that has been held so far stays held for as long as it could be a tag, and is a scan
   // as soon as it is one.
   claim if (@burst == [stroke] or @burst == strokes) and could_be_scan(@burst, @settings) {
-    if stroke.byte == 0x41 { is_one_scan(@queue.events()) } else { @held() == @burst }
+    if is_ending(stroke) { is_one_scan(@queue.events()) } else { @held() == @burst }
   }
 
   // Nothing else is held.
-  claim @held().is_empty() or (could_be_scan(@held(), @settings) and stroke.byte != 0x41)
+  claim @held().is_empty() or (could_be_scan(@held(), @settings) and not is_ending(stroke))
+
+  // An Enter or a Tab that isn't part of a scan is passed on at once.
+  claim if is_ending(stroke) and not (old self).is_scans_extra_enter(stroke) {
+    @queue.events().last() is some(last)
+      and (last == :typed(stroke) or (last is :scan(scan) and scan.enter == stroke))
+  }
 
   claim @holds_nothing_overdue(stroke.at)
   claim @queue.sent() == old @queue.sent() + @queue.events()

@@ -69,9 +69,10 @@ test "a tag that's typed by hand is passed on" {
   expect is_all_typing(playback.strokes(tag, :us, 0s, 40ms))
 }
 
-test "a scan may follow another burst's Enter at once" {
-  all = run(scanner("4006381333931\n{tag}SKI-73513537\n"))
-  expect numbers(all) == [12345670, 73513537] and typed(all) == scanner("4006381333931\n")
+test "a scan may follow another burst's Enter or Tab at once" {
+  other = each("4006381333931\n", "4006381333931\t")
+  all = run(scanner("{other}{tag}SKI-73513537\n"))
+  expect numbers(all) == [12345670, 73513537] and typed(all) == scanner(other)
 }
 
 test "a key that can't start a tag isn't held" {
@@ -142,11 +143,10 @@ test "a Shift that a typist presses during a scan still makes capitals after it"
   expect typed(all) == typing
 }
 
-test "a scanner may keep Shift down until after its Enter" {
+test "a scanner may keep Shift down until after its Enter or Tab" {
+  digits = each("12345670\n", "12345670\t", "12345670\t\n")
   shift = [Stroke.press(keys.left_shift, 50ms), Stroke.release(keys.left_shift, 100ms)]
-  all = run(
-    scanner("SKI-", layout: :french) + shift[..1] + scanner("12345670\n", 52ms) + shift[1..]
-  )
+  all = run(scanner("SKI-", layout: :french) + shift[..1] + scanner(digits, 52ms) + shift[1..])
   expect numbers(all) == [12345670] and typed(all) == shift
 }
 

@@ -30,7 +30,8 @@ fn plain_text(burst: [Stroke], layout: Layout) -> Text {
 
 fn plain_number(text: Str, format: Format) -> Int? {
   lower = text.lower_ascii()
-  digits = try (try lower.strip_prefix(format.prefix.lower_ascii())).strip_suffix("\n")
+  rest = try lower.strip_prefix(format.prefix.lower_ascii())
+  digits = try (rest.strip_suffix("\n") else rest.strip_suffix("\t"))
   if digits.size != format.digits or not digits.bytes.all(byte => byte.is_digit()) { return none }
   var sum = 0
   for i, byte in digits.bytes.reversed() {
@@ -62,7 +63,7 @@ fn plain_starts(strokes: [Stroke], settings: Settings) -> List<Int?> {
     }
 
     starts.push(start)
-    if stroke.byte == 0x41 { start = none }
+    if stroke.byte is 0x41 | 0x44 { start = none }
   }
 
   starts
@@ -96,7 +97,7 @@ fn plain_events(strokes: [Stroke], settings: Settings) -> List<Event> {
   starts = plain_starts(strokes, settings)
   for i, stroke in strokes {
     start = starts[i] else continue
-    if stroke.byte == 0x41 and plain_scan(strokes[start..i + 1], settings) is some(scan) {
+    if stroke.byte is 0x41 | 0x44 and plain_scan(strokes[start..i + 1], settings) is some(scan) {
       for j in start..i {
         if strokes[j].byte < 0x80 { events[j] = :swallowed(strokes[j]) }
       }
@@ -154,7 +155,7 @@ fn random_settings(edit rng: random.Rng) -> Settings {
 }
 
 // What a scanner may be set to send after each label.
-const endings: List<Text> = ["\n", "\n\n"]
+const endings: List<Text> = ["\n", "\n\n", "\t", "\t\n"]
 
 // Returns a label without its ending. Its check digit is right, or else it's any digit.
 fn random_label(edit rng: random.Rng, format: Format, is_checked: Bool) -> Text {
@@ -188,7 +189,7 @@ fn random_scan(edit rng: random.Rng, format: Format, start: Duration) -> List<St
 }
 
 fn random_keypress(edit rng: random.Rng, at: Duration) -> [Stroke; 2] {
-  key = [u8(0x21), 0x27, 0x20, 0x01, 0x41, 0x42, 0x43, 0x50][rng.below(8)]
+  key = [u8(0x21), 0x27, 0x20, 0x01, 0x41, 0x42, 0x43, 0x44, 0x50][rng.below(9)]
   [Stroke { byte: key, at }, Stroke { byte: key + 0x80, at: at + 1ms * rng.below(200) }]
 }
 
@@ -275,16 +276,17 @@ test "a stroke comes out as soon as its burst can't be a tag, and no sooner" (se
 }
 
 test "the random streams have both scans and near misses" {
-  var rng = random.new(1), scans = 0, misses = 0, extra_enters = 0
+  var rng = random.new(1), scans = 0, misses = 0, extra_enters = 0, tab_scans = 0
   for _ in 0..30 {
     settings = random_settings(edit rng)
     events = plain_events(random_stream(edit rng, settings.format), settings)
     scans += events.count(event => event is :scan(_))
     misses += events.count(event => event is :typed(stroke) and stroke.byte == 0x41)
     extra_enters += events.count(event => event is :swallowed(stroke) and stroke.byte == 0x41)
+    tab_scans += events.count(event => event is :scan(scan) and scan.enter.byte == 0x44)
   }
 
-  expect scans > 30 and misses > 30 and extra_enters > 10
+  expect scans > 30 and misses > 30 and extra_enters > 10 and tab_scans > 10
 }
 
 test "clean scans put nothing in the form, however they end and however close they come" (
