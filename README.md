@@ -65,15 +65,16 @@ the 1 key, and 0x10, 0x20 and 0x30 are a US keyboard's Q, A and Z. Space is 0x40
 the Shifts are 0x42 and 0x43, and Tab is 0x44. Every other byte is accepted too.
 
 **What counts as a scan.** A burst is a run of presses that are less than `max_gap` apart, and Enter
-ends it. It's a scan if it takes less than `max_hold`, and on one of the layouts the whole of it
-types the prefix, the digits and Enter. The last digit has to be a GS1 check digit, as on an EAN
-code, and is part of the tag's number. `tags.check_digit` works it out.
+or Tab ends it, with or without Shift. It's a scan if it takes less than `max_hold`, and on one of
+the layouts the whole of it types the prefix, the digits and that ending key. The last digit has to
+be a GS1 check digit, as on an EAN code, and is part of the tag's number. `tags.check_digit` works
+it out. The scan's `enter` field has the press of its ending key, whether that's Enter or Tab.
 
 **An extra Enter.** A scan is reported as soon as its ending key goes down. If the very next press
 is Enter, and comes less than `max_gap` after that one, it's swallowed as part of the scan. Releases,
 `advance` and `flush` in between make no difference, but any other press does, even of a Shift. A
-scan takes only one such Enter. The stream can't say who pressed it, so a person's Enter at that
-moment is swallowed too, and they have to press it again.
+scan takes only one such Enter, and never a further Tab. The stream can't say who pressed that
+Enter, so a person's is swallowed too if it comes at that moment, and they have to press it again.
 
 | Setting | Default | Meaning |
 |-|-|-|
@@ -84,13 +85,14 @@ moment is swallowed too, and they have to press it again.
 | `max_hold` | 500ms | The longest that any stroke is held. |
 
 ## What's proved
-For any settings, bytes and times:
+For any settings, bytes and times, and whether a scan ends with Enter or Tab:
 - Each stroke comes out as exactly one event, in its original order.
 - A press is kept from the application only as part of a scan. None of a scan's presses is passed
-  on, apart from a Shift that's still down at its Enter, which may be a typist's.
+  on, apart from a Shift that's still down at its ending key, which may be a typist's.
 - An extra Enter, as described above, is always swallowed at once, whatever releases and calls come
   between it and its scan. No other press is swallowed once a scan has been reported, until the next
   scan.
+- An Enter or a Tab that isn't part of a scan is passed on at once.
 - Each key that's passed on finds the same Shifts down as it would have without the filter.
 - A release is kept back just if its key's last stroke was a scan's press, and the application
   doesn't have that key down. So no key is left stuck, and a scan's releases stay out of the field,

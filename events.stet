@@ -1,13 +1,15 @@
 // What the filter says about each keystroke, and which releases belong to a scan.
 
+import ./bursts { is_ending }
 import ./keys { Key, Stroke, key_count, left_shift, right_shift }
 import ./layouts { Layout }
 import ./tags { Number }
 
-// `layout` is the first of the filter's layouts on which the burst is a tag.
+// `layout` is the first of the filter's layouts on which the burst is a tag. `enter` is the press
+// that ended it, which is of Enter or Tab.
 pub data Scan { number: Number, layout: Layout, enter: Stroke }
 
-// Each stroke comes out as exactly one event. The Enter that ends a tag is its `scan` event. The
+// Each stroke comes out as exactly one event. The key that ends a tag is its `scan` event. The
 // scan's other strokes are `swallowed`, which includes an extra Enter straight after it, but not a
 // Shift that's still down at its end. Only `typed` strokes are for the application.
 pub type Event = typed(Stroke) | swallowed(Stroke) | scan(Scan)
@@ -58,9 +60,9 @@ pub fn Keyboard.route(edit self, stroke: Stroke, is_in_scan: Bool) -> Event {
   event
 }
 
-// Returns the event for a scan's Enter, which is the next stroke in the stream.
+// Returns the event for a scan's ending key, which is the next stroke in the stream.
 pub fn Keyboard.end_scan(edit self, scan: Scan) -> Event {
-  proved require scan.enter.byte == 0x41
+  proved require is_ending(scan.enter)
 
   claim result == :scan(scan) and @sent == old @sent + [result]
 

@@ -1,5 +1,6 @@
 // The filter's fixed buffers, which turn held strokes into events in their original order.
 
+import ./bursts { is_ending }
 import ./events {
   Event, Keyboard, Scan, agrees_on, has_true_shifts, scan_end_in, types_with_true_shifts,
 }
@@ -49,10 +50,10 @@ pub fn Queue.hold(edit self, stroke: Stroke) {
 
 pub fn Queue.pass_on(edit self) { @empty(is_scan: false) }
 
-// Makes a scan of the held strokes, the last of which is its Enter.
+// Makes a scan of the held strokes, the last of which is its Enter or Tab.
 pub fn Queue.swallow(edit self, number: Number, layout: Layout) {
   require @stroke_count > 0
-  proved require @strokes[@stroke_count - 1].byte == 0x41
+  proved require is_ending(@strokes[@stroke_count - 1])
 
   @stroke_count -= 1
   enter = @strokes[@stroke_count]

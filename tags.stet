@@ -1,4 +1,5 @@
-// The shape of a tag: a prefix, a fixed count of digits whose last is a check digit, and Enter.
+// The shape of a tag: a prefix, a fixed count of digits whose last is a check digit, and Enter or
+// Tab.
 
 pub module
 
@@ -67,7 +68,7 @@ internal fn Progress.after(self, char: Char, format: Format) -> Progress? {
     digit = try char.to_digit(10)
     if @digit_count == format.digits - 1 and digit != check_digit(@number) { return none }
     Progress { ..self, digit_count: @digit_count + 1, number: @number * 10 + digit }
-  } else if char == '\n' and not @is_complete {
+  } else if char is '\n' | '\t' and not @is_complete {
     Progress { ..self, is_complete: true }
   } else {
     none

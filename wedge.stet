@@ -3,9 +3,9 @@
 // Give a Filter each keystroke with `feed`, and call `advance` when its `deadline` comes. Both
 // return the events that are ready. The filter reads no clock and allocates nothing after `new`.
 //
-// A burst is a run of presses that each come less than `max_gap` after the one before. Enter ends
-// it. The filter holds a burst for as long as it could still be a tag, and passes on all else. A
-// scan also takes one more Enter, if that's the next press and comes within `max_gap`.
+// A burst is a run of presses that each come less than `max_gap` after the one before. Enter or
+// Tab ends it. The filter holds a burst for as long as it could still be a tag, and passes on all
+// else. A scan also takes one more Enter, if that's the next press and comes within `max_gap`.
 
 pub module
 
@@ -193,7 +193,12 @@ fn Filter.on_stroke(edit self, stroke: Stroke) {
   starts_burst = stroke.is_press() and not is_in_burst
   if starts_burst { @reading = Reading.new() }
   if stroke.is_press() {
-    @last_press = if stroke.key() == keys.enter { none } else { stroke.at }
+    @last_press = if stroke.key() == keys.enter or stroke.key() == keys.tab {
+      none
+    } else {
+      stroke.at
+    }
+
     @scan_end = none
   } else if not is_in_burst {
     @last_press = none
