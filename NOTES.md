@@ -1,23 +1,10 @@
 # Notes
 
 ## Open questions about the spec
-- **What is a valid tag?** The spec doesn't say. Here it's a prefix, a fixed count of digits whose
-  last is a GS1 check digit, and Enter or Tab. The prefix and the count are settings.
 - **May a tag be just part of a burst?** Here it may not, or another firm's `WATERSKI-12345670`
   would rent out ski 12345670. The price is that a key which a person presses during a scan, or
   just before it, spoils the scan, and the whole burst is passed on as typing. A Shift spoils it
   only if the burst then spells no tag.
-- **Should a prefix with AltGr characters work on every layout?** The key code has no AltGr, so a
-  tag can't be read on a layout that needs it, or an accent key, for a character of the prefix, as
-  the French one does for `#`. Such a scan is passed on. Letters, digits and `-` work on all five.
-- **Should a typist's Shift outlast a scan that uses the same Shift?** Here the scanner's release is
-  passed on, so the typist's next letters are small, as they would be without the filter. Keeping
-  it back would mend that, but would leave Shift stuck if the stream has one release for both.
-- **Should all five layouts be tried by default?** Another barcode that spells a valid tag on a
-  listed layout is taken for that tag. With the defaults, `SKI/12345670` from a US scanner is
-  `SKI-12345670` on the German layout. A shop that has both should leave that layout out.
-- **Can the clock go back?** README.md asks for one that doesn't. If it does, the next stroke frees
-  what's held, but `advance` alone waits for the old deadline.
 
 ## Rules that must always hold
 1. No keystroke is lost, doubled or moved. Each is part of one scan, or is passed on in its order.
@@ -32,6 +19,14 @@
 9. An Enter or a Tab that isn't part of a scan is passed on at once, in its order.
 
 ## Other rules
+- A tag is a prefix and a fixed count of digits, the last of which is a GS1 check digit. One with no
+  ending key is passed on.
+- A prefix that needs AltGr or an accent key isn't read on that layout, as `#` isn't on the French
+  one. Such a scan is passed on. Letters, digits and `-` work on all five.
+- A scanner's release of the Shift that a typist also holds is passed on, so the typist's next
+  letters are small, as they would be without the filter.
+- All five layouts are tried by default. Another barcode that spells a valid tag on a listed layout
+  is taken for that tag.
 - The buffer holds 128 strokes. A burst that needs more, which takes over 20 strokes beyond the
   longest tag's own, is passed on as typing.
 - Whether a burst could be a tag is judged by what it has typed so far. The filter doesn't look
@@ -47,5 +42,6 @@
 - A key that repeats counts as a press each time. So a Shift that repeats faster than `max_gap` is a
   burst, whose repeats may wait for `max_hold`, and which can spoil a scan.
 - A release that has no press is passed on.
-- A stroke that's timed before the last press is taken to mean that the clock was set back. It ends
-  the burst, and what was held is passed on.
+- The clock mustn't go back. If it does, a stroke that's timed before the last press ends the burst,
+  and what was held is passed on, but `advance` alone waits for the old deadline. An Enter that's
+  timed before a scan's ending key isn't part of that scan.

@@ -71,10 +71,11 @@ be a GS1 check digit, as on an EAN code, and is part of the tag's number. `tags.
 it out. The scan's `enter` field has the press of its ending key, whether that's Enter or Tab.
 
 **An extra Enter.** A scan is reported as soon as its ending key goes down. If the very next press
-is Enter, and comes less than `max_gap` after that one, it's swallowed as part of the scan. Releases,
-`advance` and `flush` in between make no difference, but any other press does, even of a Shift. A
-scan takes only one such Enter, and never a further Tab. The stream can't say who pressed that
-Enter, so a person's is swallowed too if it comes at that moment, and they have to press it again.
+is Enter, and comes less than `max_gap` after that one, it's swallowed as part of the scan.
+Releases, `advance` and `flush` in between make no difference, but any other press does, even of a
+Shift. A scan takes only one such Enter, and never a further Tab. The stream can't say who pressed
+that Enter, so a person's is swallowed too if it comes at that moment, and they have to press it
+again.
 
 | Setting | Default | Meaning |
 |-|-|-|
@@ -84,14 +85,23 @@ Enter, so a person's is swallowed too if it comes at that moment, and they have 
 | `max_gap` | 30ms | Also how long a lone key waits, if it could start a tag, as Shift and S can. Other keys don't wait. |
 | `max_hold` | 500ms | The longest that any stroke is held. |
 
+**Another barcode can be taken for a tag,** if it spells one on any listed layout. With the default
+layouts, `SKI/12345670` from a US scanner is read as tag 12345670, since the US `/` key is the
+German `-`. To avoid that, list only the layouts that your scanners are set to, as in
+`Filter.new(Settings { layouts: [:us] })`. For this barcode, it's enough to leave out `:german`.
+
+**A person's key can spoil a scan.** A key that's pressed during a scan, or less than `max_gap`
+before it, is part of the same burst. There's then no scan, and the whole tag is passed on as
+typing, with its ending. An Enter or a Tab just before the scan does no harm, and a Shift spoils it
+only if the burst then spells no tag.
+
 ## What's proved
 For any settings, bytes and times, and whether a scan ends with Enter or Tab:
 - Each stroke comes out as exactly one event, in its original order.
 - A press is kept from the application only as part of a scan. None of a scan's presses is passed
   on, apart from a Shift that's still down at its ending key, which may be a typist's.
 - An extra Enter, as described above, is always swallowed at once, whatever releases and calls come
-  between it and its scan. No other press is swallowed once a scan has been reported, until the next
-  scan.
+  between it and its scan. It's the only press that a scan takes after its ending key.
 - An Enter or a Tab that isn't part of a scan is passed on at once.
 - Each key that's passed on finds the same Shifts down as it would have without the filter.
 - A release is kept back just if its key's last stroke was a scan's press, and the application

@@ -1,7 +1,7 @@
 // Rules about a whole run of calls. These functions are only here to be proved, and they use the
 // filter's public calls as a driver would.
 
-import ./bursts { has_ended, goes_on }
+import ./bursts { goes_on, has_ended }
 import ./keys { Key, enter }
 import ./reading { a_misfit_is_final, layouts_agree_on_the_number, text_of }
 import ./wedge {

@@ -65,6 +65,21 @@ test "the tail of a burst isn't a scan, however the start of it was passed on" {
   }
 }
 
+test "a barcode that's a tag on another layout is taken for one, unless that layout is left out" {
+  strokes = scanner("SKI/12345670\n")
+  expect run(strokes).any(event => event is :scan(scan) and scan.layout is :german)
+  expect is_all_typing(strokes, Settings { layouts: [:us] })
+  expect is_all_typing(strokes, Settings { layouts: [:us, :french, :czech, :dvorak] })
+}
+
+test "a person's key spoils a scan if it's pressed during it, or less than a gap before it" {
+  // The scan's presses are from 1000ms to 1060ms.
+  (down_at, is_spoiled) = each((970ms, false), (971ms, true), (1031ms, true))
+  key = playback.strokes("a", :us, down_at, 80ms)
+  strokes = (key + scanner(tag, 1s)).sorted_by(stroke => stroke.at)
+  expect typed(run(strokes)) == if is_spoiled { strokes } else { key }
+}
+
 test "a tag that's typed by hand is passed on" {
   expect is_all_typing(playback.strokes(tag, :us, 0s, 40ms))
 }
