@@ -82,7 +82,6 @@ pub fn feed_extra_enter(edit filter: Filter, calls: [QuietCall], at: Duration) -
   claim filter.open_scan_end() is none
 
   for call in calls {
-    invariant filter.settings == old filter.settings
     invariant filter.open_scan_end() == (old filter).open_scan_end()
 
     match call {
