@@ -69,7 +69,7 @@ fn read_all(burst: [Stroke], format: Format, layout: Layout, choice: Size) -> Re
   reading
 }
 
-fn Reading.after(self, stroke: Stroke, format: Format, layout: Layout) -> Reading? {
+pub fn Reading.after(self, stroke: Stroke, format: Format, layout: Layout) -> Reading? {
   claim every before: [Stroke] {
     if @has_read(before, format, layout) and result is some(next) {
       next.has_read(before + [stroke], format, layout)

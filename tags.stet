@@ -49,6 +49,10 @@ internal fn Progress.new() -> Progress {
   Progress { prefix_size: 0, digit_count: 0, number: 0, is_complete: false }
 }
 
+internal fn Progress.is_in_prefix(self, format: Format) -> Bool {
+  @prefix_size < format.prefix.size
+}
+
 // Reads one more character, and returns none if no tag goes on that way.
 internal fn Progress.after(self, char: Char, format: Format) -> Progress? {
   claim every text: [Char] {
@@ -61,7 +65,7 @@ internal fn Progress.after(self, char: Char, format: Format) -> Progress? {
     }
   }
 
-  if @prefix_size < format.prefix.size {
+  if @is_in_prefix(format) {
     if char.lower_ascii() != Char(format.prefix[@prefix_size]).lower_ascii() { return none }
     Progress { ..self, prefix_size: @prefix_size + 1 }
   } else if @digit_count < format.digits {
