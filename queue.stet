@@ -7,9 +7,10 @@ import ./events {
 import ./keys { Stroke, left_shift, right_shift }
 import ./layouts { Layout }
 import ./tags { Number }
+import ./taps { owner }
 
 // The longest tag takes 108 strokes if each character has a Shift of its own. The rest is room for
-// a typist's keys to come up during it.
+// a typist's strokes during it.
 pub const capacity = 128
 
 // The held strokes, and the events of the current call. A call can pass on a full buffer and then
@@ -21,6 +22,10 @@ pub type Queue {
   event_count: Size,
   keyboard: Keyboard,
 } where stroke_count <= capacity and event_count + stroke_count <= capacity + 1
+
+// Which presses are a scan's: none, all but a Shift that's left down, or just the taps, for which
+// it has `max_gap`.
+pub type Share = nothing | burst | taps(Duration)
 
 pub fn Queue.new() -> Queue {
   unused = Stroke { byte: 0, at: 0s }
@@ -48,55 +53,76 @@ pub fn Queue.hold(edit self, stroke: Stroke) {
   @stroke_count += 1
 }
 
-pub fn Queue.pass_on(edit self) { @empty(is_scan: false) }
+// Passes on the oldest `count` strokes.
+pub fn Queue.pass_on(edit self, count: Size) {
+  require count <= @stroke_count
+
+  @send(count, :nothing)
+}
 
 // Makes a scan of the held strokes, the last of which is its Enter or Tab.
-pub fn Queue.swallow(edit self, number: Number, layout: Layout) {
+pub fn Queue.swallow(edit self, number: Number, layout: Layout, share: Share) {
   require @stroke_count > 0
   proved require is_ending(@strokes[@stroke_count - 1])
 
   @stroke_count -= 1
   enter = @strokes[@stroke_count]
-  @empty(is_scan: true)
+  @send(@stroke_count, share)
   @outbox[@event_count] = @keyboard.end_scan(Scan { number, layout, enter })
   @event_count += 1
 }
 
 // Swallows the held strokes, as the tail of a scan that has been reported already.
-pub fn Queue.add_to_last_scan(edit self) { @empty(is_scan: true) }
+pub fn Queue.add_to_last_scan(edit self) { @send(@stroke_count, :burst) }
 
-fn Queue.empty(edit self, is_scan: Bool) {
+fn Queue.send(edit self, count: Size, share: Share) {
+  require count <= @stroke_count
+
   spec start = old @event_count
-  spec held = old @held()
+  spec held = (old @held())[..count]
   spec had_true_shifts = types_with_true_shifts(old @sent()) and has_true_shifts(old @sent())
 
-  claim @stroke_count == 0 and @event_count == start + old @stroke_count
+  claim @held() == (old @held())[count..] and @event_count == start + count
   claim every i in 0..start { @outbox[i] == (old @outbox)[i] }
   claim every i in start..@event_count {
-    @outbox[i].is_for(held[i - start], is_scan and not leaves_shift_down(held, i - start))
+    @outbox[i].is_for(held[i - start], share.has(held, i - start))
   }
 
   claim @keyboard.sent == old @keyboard.sent + @outbox[start..@event_count]
-  claim if had_true_shifts { types_with_true_shifts(@sent()) and has_true_shifts(@sent()) }
+  claim if had_true_shifts and share is not :taps(_) {
+    types_with_true_shifts(@sent()) and has_true_shifts(@sent())
+  }
+
   claim scan_end_in(@sent()) == scan_end_after(scan_end_in(old @sent()), held)
 
-  count = replace(edit @stroke_count, 0)
   for i in 0..count {
     // Only a scan hides a Shift, and only until a later stroke of that key.
-    invariant if had_true_shifts { types_with_true_shifts(@sent()) }
+    invariant if had_true_shifts and share is not :taps(_) { types_with_true_shifts(@sent()) }
     invariant every shift in [left_shift, right_shift] {
       if had_true_shifts and not agrees_on(@sent(), shift) {
-        is_scan and any j in i..count { held[j].key() == shift }
+        share is not :nothing and any j in i..count { held[j].key() == shift }
       }
     }
 
     invariant scan_end_in(@sent()) == scan_end_after(scan_end_in(old @sent()), held[..i])
 
-    is_in_scan = is_scan and not leaves_shift_down(@strokes[..count], i)
-    @outbox[@event_count + i] = @keyboard.route(@strokes[i], is_in_scan)
+    @outbox[@event_count + i] = @keyboard.route(@strokes[i], share.has(@strokes[..count], i))
   }
 
+  @stroke_count -= count
   @event_count += count
+  if @stroke_count > 0 { @strokes.copy_items(from: count, to: 0, n: @stroke_count) }
+}
+
+// Whether a press at `at` is the scan's.
+fn Share.has(self, strokes: [Stroke], at: Size) -> Bool {
+  require at < strokes.size
+
+  match self {
+    :nothing => false
+    :burst => not leaves_shift_down(strokes, at)
+    :taps(max_gap) => owner(strokes[at], strokes[at + 1..], max_gap) is :scanner
+  }
 }
 
 // Whether the stroke at `at` presses a Shift, and is that key's last. A typist may be holding it

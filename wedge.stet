@@ -6,6 +6,9 @@
 // A burst is a run of presses that each come less than `max_gap` after the one before. Enter or
 // Tab ends it. The filter holds a burst for as long as it could still be a tag, and passes on all
 // else. A scan also takes one more Enter, if that's the next press and comes within `max_gap`.
+//
+// With `allow_typing`, a burst that can't be a tag is judged again without a person's presses. The
+// filter then holds it from the first stroke that could still start a scan.
 
 pub module
 
@@ -17,11 +20,13 @@ import ./events {
   has_true_shifts, scan_end_in, swallows_all_scanners_releases, swallows_only_scanners_releases,
   types_with_true_shifts,
 }
+import ./guesses { deadline_of_taps, read_taps }
 import ./keys
 import ./layouts
 import ./queue { Queue }
 import ./reading { Reading, fits, fits_none, text_of }
 import ./tags
+import ./taps { PassedOn, ends_burst }
 
 pub type Stroke = keys.Stroke
 pub type Layout = layouts.Layout
@@ -40,7 +45,13 @@ pub data Settings {
   max_gap: Delay = 30ms,
   // No stroke is held longer than this, so a scan has to take less.
   max_hold: Delay = 500ms,
+  // Whether a scan is read even if a person presses keys during it, or just before it.
+  allow_typing: Bool = false,
 }
+
+// Why strokes are held. Either the whole burst is a tag so far, or some of its taps could be one
+// until a deadline.
+type Reason = burst(Reading) | taps(Duration)
 
 pub type Filter {
   pub readonly settings: Settings,
@@ -48,9 +59,9 @@ pub type Filter {
   last_press: Duration?,
   // When the latest scan ended, until another key is pressed.
   scan_end: Duration?,
-  // What the held strokes spell.
-  reading: Reading,
+  reason: Reason,
   queue: Queue,
+  passed: PassedOn,
   // All of the latest burst, including any strokes that have been passed on.
   internal readonly burst: ProofOnly<List<Stroke>>,
 }
@@ -67,14 +78,14 @@ pub type Filter {
   claim @scan_end == @open_scan_end()
 
   // What's held is a whole burst, is fast, and is the start of a tag.
-  claim if not @held().is_empty() {
+  claim if not @held().is_empty() and @reason is :burst(reading) {
     @held() == @burst
       and is_fast(@held(), @settings)
       and @last_press == last_press_in(@held())
-      and @reading.choice < @settings.layouts.size
-      and @reading.has_read(@held(), @settings.format, @settings.layouts[@reading.choice])
-      and not @reading.progress.is_complete
-      and fits_none(@held(), @settings.format, @settings.layouts[..@reading.choice])
+      and reading.choice < @settings.layouts.size
+      and reading.has_read(@held(), @settings.format, @settings.layouts[reading.choice])
+      and not reading.progress.is_complete
+      and fits_none(@held(), @settings.format, @settings.layouts[..reading.choice])
   }
 
 pub fn Filter.new(take settings: Settings = Settings {}) -> Filter {
@@ -83,12 +94,14 @@ pub fn Filter.new(take settings: Settings = Settings {}) -> Filter {
     and result.burst.size == 0
     and result.settings == old settings
 
+  passed = PassedOn.new(settings.max_gap)
   Filter {
     settings,
     last_press: none,
     scan_end: none,
-    reading: Reading.new(),
+    reason: :burst(Reading.new()),
     queue: Queue.new(),
+    passed,
     burst: proof_only([]),
   }
 }
@@ -99,7 +112,7 @@ pub fn Filter.feed(edit self, stroke: Stroke) -> edit [Event] {
   @queue.events()
 }
 
-// Passes on the held strokes if their deadline has come.
+// Passes on the held strokes whose deadline has come.
 pub fn Filter.advance(edit self, now: Duration) -> edit [Event] {
   @on_clock(now)
   @queue.events()
@@ -119,13 +132,16 @@ pub fn Filter.deadline(self) -> Duration? {
   }
 
   // It's the moment at which the burst gets too slow to be a scan, and no earlier.
-  claim if result is some(deadline) {
+  claim if result is some(deadline) and @reason is :burst(_) {
     last_press_in(@held()) is some(last)
       and deadline == min(@held()[0].at + @settings.max_hold, last + @settings.max_gap)
   }
 
   first = try @held().first()
-  min(first.at + @settings.max_hold, (try @last_press) + @settings.max_gap)
+  match @reason {
+    :burst(_) => min(first.at + @settings.max_hold, (try @last_press) + @settings.max_gap)
+    :taps(deadline) => deadline
+  }
 }
 
 // Returns the strokes that have no event yet, oldest first.
@@ -187,18 +203,21 @@ fn Filter.on_stroke(edit self, stroke: Stroke) {
   @queue.forget_events()
   is_in_burst = @is_in_burst(stroke.at)
   is_extra_enter = stroke.byte == keys.enter and @is_just_after_scan(stroke.at)
-  if not is_in_burst or @is_due(stroke.at) or @queue.is_full() { @queue.pass_on() }
+  if not is_in_burst {
+    @pass_on_all()
+  } else if @is_due(stroke.at) or @queue.is_full() {
+    @pass_on_oldest(stroke.at)
+  }
 
   @burst = proof_only(burst_with(@burst, stroke, @settings.max_gap))
   starts_burst = stroke.is_press() and not is_in_burst
-  if starts_burst { @reading = Reading.new() }
-  if stroke.is_press() {
-    @last_press = if stroke.key() == keys.enter or stroke.key() == keys.tab {
-      none
-    } else {
-      stroke.at
-    }
+  if starts_burst {
+    @reason = :burst(Reading.new())
+    @passed.start_burst()
+  }
 
+  if stroke.is_press() {
+    @last_press = if ends_burst(stroke) { none } else { stroke.at }
     @scan_end = none
   } else if not is_in_burst {
     @last_press = none
@@ -210,14 +229,23 @@ fn Filter.on_stroke(edit self, stroke: Stroke) {
   if is_extra_enter {
     @queue.add_to_last_scan()
   } else if could_be_tag
-      and @reading.extended(@queue.held(), @settings.format, @settings.layouts) is some(next) {
-    @reading = next
+      and @reason is :burst(reading)
+      and reading.extended(@queue.held(), @settings.format, @settings.layouts) is some(next) {
+    @reason = :burst(next)
     if next.progress.is_complete {
-      @queue.swallow(next.progress.number, @settings.layouts[next.choice])
+      @queue.swallow(next.progress.number, @settings.layouts[next.choice], :burst)
       @scan_end = stroke.at
     }
   } else {
-    @queue.pass_on()
+    (count, deadline) = skip_typing(edit @passed, @queue.held(), 0, stroke.at, @settings)
+    @queue.pass_on(count)
+    if deadline is some(until) {
+      @reason = :taps(until)
+      if ends_burst(stroke) and read_taps(@queue.held(), @settings) is some(tag) {
+        @queue.swallow(tag.progress.number, @settings.layouts[tag.choice], :taps(@settings.max_gap))
+        @scan_end = stroke.at
+      }
+    }
   }
 }
 
@@ -239,7 +267,7 @@ fn Filter.on_clock(edit self, now: Duration) {
   claim terminates
 
   @queue.forget_events()
-  if @is_due(now) { @queue.pass_on() }
+  if @is_due(now) { @pass_on_oldest(now) }
 }
 
 fn Filter.on_flush(edit self) {
@@ -251,7 +279,43 @@ fn Filter.on_flush(edit self) {
   claim terminates
 
   @queue.forget_events()
-  @queue.pass_on()
+  @pass_on_all()
+}
+
+fn Filter.pass_on_all(edit self) {
+  for stroke in @queue.held() { @passed.add(stroke) }
+  @queue.pass_on(@queue.held().size)
+}
+
+// Passes on the oldest stroke, and those after it up to one that could still start a scan.
+fn Filter.pass_on_oldest(edit self, now: Duration) {
+  (count, deadline) = skip_typing(edit @passed, @queue.held(), 1, now, @settings)
+  @queue.pass_on(count)
+  if deadline is some(until) { @reason = :taps(until) }
+}
+
+// Finds the first held stroke, at `from` or later, that could start a scan once a person's presses
+// are left out. Returns how many come before it, which it adds to `passed`, and its deadline.
+fn skip_typing(
+  edit passed: PassedOn,
+  held: [Stroke],
+  from: Size,
+  now: Duration,
+  settings: Settings,
+) -> (Size, Duration?) {
+  for start, stroke in held {
+    if settings.allow_typing
+        and start >= from
+        and stroke.is_press()
+        and not passed.has_tap_near(stroke.at, held[start..])
+        and deadline_of_taps(held[start..], now, settings) is some(deadline) {
+      return (start, deadline)
+    }
+
+    passed.add(stroke)
+  }
+
+  (held.size, none)
 }
 
 fn Filter.is_due(self, now: Duration) -> Bool { @deadline() is some(deadline) and now >= deadline }

@@ -1,0 +1,159 @@
+// Scans that a person types over.
+
+import ../keys { Key, right_shift }
+import ../playback
+import ../wedge { Event, Filter, Layout, Settings, Stroke }
+
+const typing = Settings { allow_typing: true }
+
+const a: Key = 0x20
+const s: Key = 0x21
+const j: Key = 0x26
+
+fn scanner(text: Str, start: Duration = 100ms, layout: Layout = :us) -> List<Stroke> {
+  playback.strokes(text, layout, start, 2ms)
+}
+
+// Its Enter goes down at 160ms.
+fn the_scan() -> List<Stroke> { scanner("SKI-73513537\n") }
+
+fn keypress(key: Key, down_at: Duration, up_at: Duration) -> List<Stroke> {
+  [Stroke.press(key, down_at), Stroke.release(key, up_at)]
+}
+
+fn merged(one: [Stroke], other: [Stroke]) -> List<Stroke> {
+  (one + other).sorted_by(stroke => stroke.at)
+}
+
+// An event, and the time of the call that returned it.
+data Output { event: Event, at: Duration }
+
+// Feeds the strokes, and advances the clock to each deadline.
+fn run(strokes: [Stroke], settings: Settings = typing) -> List<Output> {
+  var filter = Filter.new(settings), out = List<Output>()
+  for i, stroke in strokes {
+    for event in filter.feed(stroke) { out.push(Output { event, at: stroke.at }) }
+    while filter.deadline() is some(deadline) {
+      if strokes.get(i + 1) is some(next) and next.at < deadline { break }
+      for event in filter.advance(deadline) { out.push(Output { event, at: deadline }) }
+    }
+  }
+
+  expect out.map(each => each.event.stroke()) == strokes
+  out
+}
+
+fn typed(out: [Output]) -> List<Stroke> {
+  out.filter(each => each.event is :typed(_)).map(each => each.event.stroke())
+}
+
+fn scans(out: [Output]) -> List<(Int, Layout)> {
+  out.filter_map(each => if each.event is :scan(scan) { (scan.number, scan.layout) } else { none })
+}
+
+test "a key that's pressed during a scan comes out with it, in its place" {
+  key = keypress(a, 131ms, 211ms)
+  strokes = merged(the_scan(), key)
+  out = run(strokes)
+  expect scans(out) == [(73513537, :us)] and typed(out) == key
+  expect out[15..18].map(each => each.event.stroke().at) == [130ms, 131ms, 132ms]
+  expect out[16] == Output { event: :typed(key[0]), at: 160ms }
+  expect out[31].event is :scan(_) and out[31].at == 160ms
+
+  expect typed(run(strokes, Settings { allow_typing: false })) == strokes
+}
+
+test "a key that's pressed just before a scan is passed on as it's fed" {
+  key = keypress(a, 90ms, 170ms)
+  out = run(merged(the_scan(), key))
+  expect scans(out) == [(73513537, :us)] and typed(out) == key
+  expect out[0].at == 90ms
+}
+
+test "a key that's pressed just before a scan may be the tag's own first one" {
+  key = keypress(s, 90ms, 170ms)
+  out = run(merged(the_scan(), key))
+  expect scans(out) == [(73513537, :us)]
+  expect typed(out) == [key[0], Stroke.release(s, 104ms), key[1]]
+}
+
+test "a key that was passed on still spoils a scan if it turns out to be a tap" {
+  key = keypress(a, 90ms, 119ms)
+  strokes = merged(the_scan(), key)
+  expect typed(run(strokes)) == strokes
+}
+
+test "a person's key doesn't take the scanner's Shift" {
+  key = keypress(a, 103ms, 133ms)
+  out = run(merged(the_scan(), key))
+  expect scans(out) == [(73513537, :us)] and typed(out) == key
+}
+
+test "a key that comes up within a gap is a tap, which is never left out" {
+  strokes = merged(the_scan(), keypress(a, 103ms, 132ms))
+  expect typed(run(strokes)) == strokes
+}
+
+test "a person's Shift makes their capital, and doesn't affect the reading" {
+  capital = merged(keypress(right_shift, 90ms, 250ms), keypress(a, 141ms, 221ms))
+  out = run(merged(the_scan(), capital))
+  expect scans(out) == [(73513537, :us)] and typed(out) == capital
+}
+
+test "what isn't a scan without the person's keys is all passed on" {
+  (text, key) =
+    each(("WATERSKI-12345670\n", j), ("SKI-73513538\n", j), ("SKI-73513537\n", keys.tab))
+  strokes = merged(scanner(text), keypress(key, 141ms, 221ms))
+  expect typed(run(strokes)) == strokes
+}
+
+test "a key waits behind one that could start a tag, until that has been down for a gap" {
+  var filter = Filter.new(typing)
+  presses = [Stroke.press(s, 0s), Stroke.press(a, 10ms)]
+  for stroke in presses { expect filter.feed(stroke).is_empty() }
+  expect filter.deadline() == 30ms
+  expect filter.advance(30ms) == [:typed(presses[0]), :typed(presses[1])]
+  expect filter.deadline() is none
+  for stroke in [Stroke.release(s, 80ms), Stroke.release(a, 90ms)] {
+    expect filter.feed(stroke) == [:typed(stroke)]
+  }
+}
+
+test "a repeating Shift is passed on in time, without spoiling a scan" {
+  shift = List.filled_by(41, i => Stroke.press(right_shift, 25ms * i))
+    + [Stroke.release(right_shift, 1010ms)]
+  out = run(merged(scanner("SKI-73513537\n", 481ms), shift))
+  expect scans(out) == [(73513537, :us)] and typed(out) == shift
+  expect out.all(each => each.at - each.event.stroke().at <= 500ms)
+}
+
+test "a person's press doesn't join a scan to the taps before it" {
+  key = keypress(a, 80ms, 200ms)
+  out = run(merged(scanner("x", 60ms) + the_scan(), key))
+  expect scans(out) == [(73513537, :us)] and typed(out) == scanner("x", 60ms) + key
+}
+
+test "a person's press doesn't bridge a pause in a tag" {
+  strokes = merged(scanner("SKI-") + scanner("73513537\n", 154ms), keypress(a, 140ms, 300ms))
+  expect typed(run(strokes)) == strokes
+}
+
+test "a person's strokes count toward the buffer inside a scan, and not before it" {
+  // The tag takes 31 strokes up to its Enter. A Shift's repeats are held, since they type nothing.
+  count = each(97, 98)
+  before = List.filled(120, Stroke.press(right_shift, 99ms))
+  inside = List.filled(count, Stroke.press(a, 131ms))
+  out = run(merged(the_scan(), before + inside))
+  expect scans(out) == if count == 97 { [(73513537, :us)] } else { [] }
+}
+
+test "a flush spoils only a scan that has begun" {
+  flushed_after = each(1, 3)
+  var filter = Filter.new(typing), events = List<Event>()
+  for i, stroke in merged(the_scan(), keypress(right_shift, 90ms, 200ms)) {
+    if i == flushed_after { events.extend(filter.flush()) }
+    events.extend(filter.feed(stroke))
+  }
+
+  expect events.any(event => event is :scan(_)) == (flushed_after == 1)
+}
