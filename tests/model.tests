@@ -41,9 +41,13 @@ fn plain_number(text: Str, format: Format) -> Int? {
   if sum % 10 == 0 { digits.to_int() } else { none }
 }
 
+fn is_short(burst: [Stroke], settings: Settings) -> Bool {
+  burst.size <= 128 and burst.all(stroke => stroke.at - burst[0].at < settings.max_hold)
+}
+
 fn plain_scan(burst: [Stroke], settings: Settings) -> Scan? {
   enter = burst[burst.size - 1]
-  if burst.size > 128 or enter.at - burst[0].at >= settings.max_hold { return none }
+  if not is_short(burst, settings) { return none }
   for layout in settings.layouts {
     number = plain_number(plain_text(burst, layout), settings.format) else continue
     return Scan { number, layout, enter }
@@ -83,7 +87,7 @@ fn could_become_tag(text: Str, format: Format) -> Bool {
 
 // Returns when a burst has to be passed on if no more strokes come, or none if it can't wait.
 fn plain_deadline(burst: [Stroke], settings: Settings) -> Duration? {
-  if burst.size > 128 or burst[burst.size - 1].at - burst[0].at >= settings.max_hold { return none }
+  if not is_short(burst, settings) { return none }
   if not settings.layouts.any(each => could_become_tag(plain_text(burst, each), settings.format)) {
     return none
   }
@@ -92,20 +96,67 @@ fn plain_deadline(burst: [Stroke], settings: Settings) -> Duration? {
   min(burst[0].at + settings.max_hold, last_press.at + settings.max_gap)
 }
 
+// Whether this is a press, other than of Enter or Tab, that isn't a tap.
+fn is_persons_press(strokes: [Stroke], at: Int, settings: Settings) -> Bool {
+  press = strokes[at]
+  if press.byte >= 0x80 or press.byte is 0x41 | 0x44 { return false }
+  next = strokes[at + 1..].first_where(
+    other => other.byte % 0x80 == press.byte or other.byte is 0x41 | 0x44
+  ) else return true
+  next.byte != press.byte + 0x80
+    or (press.byte is not 0x42 | 0x43 and next.at - press.at >= settings.max_gap)
+}
+
+// Leaves out a person's presses and their releases, and returns the positions of the burst that the
+// last stroke then ends. Returns none if it's too long with them, or its times aren't in order.
+fn last_taps(strokes: [Stroke], settings: Settings) -> List<Int>? {
+  var kept = List<Int>(), persons = Set<u8>()
+  for i, stroke in strokes {
+    is_persons_release = persons.swap_remove(stroke.byte % 0x80) and stroke.byte >= 0x80
+    if is_persons_press(strokes, i, settings) {
+      persons.add(stroke.byte)
+    } else if not is_persons_release {
+      kept.push(i)
+    }
+  }
+
+  start = try plain_starts(kept.map(i => strokes[i]), settings)[kept.size - 1]
+  whole = strokes[kept[start]..]
+  if not is_short(whole, settings) or not whole.is_sorted_by(stroke => stroke.at) { return none }
+  copy kept[start..]
+}
+
+// Returns the scan that the last stroke ends, and the positions of the strokes that it takes.
+// `start` is where that stroke's burst starts.
+fn plain_scan_at_end(strokes: [Stroke], start: Int, settings: Settings) -> (Scan, List<Int>)? {
+  if plain_scan(strokes[start..], settings) is some(scan) {
+    // A Shift that's still down is the application's.
+    taken = List
+      .filled_by(strokes.size - start, i => start + i)
+      .filter(
+        i => strokes[i].byte is not 0x42 | 0x43
+          or strokes[i + 1..].any(later => later.byte % 0x80 == strokes[i].byte)
+      )
+    return (scan, taken)
+  }
+
+  if not settings.allow_typing { return none }
+
+  // Once the clock has been set back, the times in earlier bursts mean nothing.
+  from = if strokes.is_sorted_by(stroke => stroke.at) { 0 } else { start }
+  taken = (try last_taps(strokes[from..], settings)).map(i => from + i)
+  (try plain_scan(taken.map(i => strokes[i]), settings), taken)
+}
+
 fn plain_events(strokes: [Stroke], settings: Settings) -> List<Event> {
   var events = strokes.map(stroke => Event.typed(stroke))
   starts = plain_starts(strokes, settings)
   for i, stroke in strokes {
     start = starts[i] else continue
-    if stroke.byte is 0x41 | 0x44 and plain_scan(strokes[start..i + 1], settings) is some(scan) {
-      for j in start..i {
+    if stroke.byte is 0x41 | 0x44
+        and plain_scan_at_end(strokes[..i + 1], start, settings) is some((scan, taken)) {
+      for j in taken {
         if strokes[j].byte < 0x80 { events[j] = :swallowed(strokes[j]) }
-      }
-
-      // A Shift that's still down is the application's.
-      for shift in [u8(0x42), 0x43] {
-        j = strokes[..i].find_last_where(other => other.byte % 0x80 == shift) else continue
-        if j >= start and strokes[j].byte == shift { events[j] = :typed(strokes[j]) }
       }
 
       events[i] = :scan(scan)
@@ -141,7 +192,7 @@ fn random_prefix(edit rng: random.Rng) -> Prefix {
   prefix
 }
 
-fn random_settings(edit rng: random.Rng) -> Settings {
+fn random_settings(edit rng: random.Rng, allow_typing: Bool) -> Settings {
   var layouts: List<Layout> = Layout.all
   rng.shuffle(edit layouts)
   layouts.truncate(rng.between(1, 5))
@@ -151,6 +202,7 @@ fn random_settings(edit rng: random.Rng) -> Settings {
     layouts,
     max_gap: 1ms * rng.between(5, 30),
     max_hold: 1ms * rng.between(20, 300),
+    allow_typing,
   }
 }
 
@@ -165,7 +217,8 @@ fn random_label(edit rng: random.Rng, format: Format, is_checked: Bool) -> Text 
   if is_checked { valid[0] } else { labels[rng.below(10)] }
 }
 
-// A scanner's burst, which may have a wrong check digit, or a stroke lost, repeated or changed.
+// A scanner's burst, which may have a wrong check digit, or a stroke lost, repeated, changed or
+// late.
 fn random_scan(edit rng: random.Rng, format: Format, start: Duration) -> List<Stroke> {
   is_checked = rng.chance(0.8)
   var text = random_label(edit rng, format, is_checked) + endings[rng.below(endings.size)]
@@ -182,6 +235,7 @@ fn random_scan(edit rng: random.Rng, format: Format, start: Duration) -> List<St
     0 => _ = strokes.remove(at)
     1 => strokes.insert(at, strokes[at])
     2 => strokes[at].byte = u8(rng.below(256))
+    3 => strokes[at].at += 1ms * rng.below(40)
     else => {}
   }
 
@@ -191,6 +245,18 @@ fn random_scan(edit rng: random.Rng, format: Format, start: Duration) -> List<St
 fn random_keypress(edit rng: random.Rng, at: Duration) -> [Stroke; 2] {
   key = [u8(0x21), 0x27, 0x20, 0x01, 0x41, 0x42, 0x43, 0x44, 0x50][rng.below(9)]
   [Stroke { byte: key, at }, Stroke { byte: key + 0x80, at: at + 1ms * rng.below(200) }]
+}
+
+// A key that a typist presses over a scan. It may be one of the scan's own, and may be quick.
+fn random_overlap(edit rng: random.Rng, scan: [Stroke]) -> [Stroke; 2] {
+  at = scan[rng.below(scan.size)].at + 1ms * rng.between(-20, 5)
+  key = match rng.below(3) {
+    0 => scan[rng.below(scan.size)].byte % 0x80
+    1 => u8(rng.between(0x01, 0x0a))
+    else => [u8(0x20), 0x40, 0x42, 0x43][rng.below(4)]
+  }
+
+  [Stroke { byte: key, at }, Stroke { byte: key + 0x80, at: at + 1ms * rng.below(100) }]
 }
 
 // A scanner and a typist who share the stream, and sometimes overlap. The clock may be set back.
@@ -207,6 +273,8 @@ fn random_stream(edit rng: random.Rng, format: Format) -> List<Stroke> {
       if rng.chance(0.3) {
         strokes.extend(random_keypress(edit rng, scan[rng.below(scan.size)].at))
       }
+
+      while rng.chance(0.45) { strokes.extend(random_overlap(edit rng, scan)) }
     } else {
       strokes.extend(random_keypress(edit rng, now))
     }
@@ -230,11 +298,12 @@ fn run_with_timer(strokes: [Stroke], settings: Settings) -> List<Event> {
       events.push(event)
     }
 
-    deadline = filter.deadline() else continue
-    if strokes.get(i + 1) is some(next) and next.at < deadline { continue }
-    for event in filter.advance(deadline) {
-      expect deadline - event.stroke().at <= settings.max_hold
-      events.push(event)
+    while filter.deadline() is some(deadline) {
+      if strokes.get(i + 1) is some(next) and next.at < deadline { break }
+      for event in filter.advance(deadline) {
+        expect deadline - event.stroke().at <= settings.max_hold
+        events.push(event)
+      }
     }
   }
 
@@ -243,7 +312,7 @@ fn run_with_timer(strokes: [Stroke], settings: Settings) -> List<Event> {
 
 test "the filter agrees with the plain version, with or without a timer" (seed: u64) {
   var rng = random.new(seed)
-  settings = random_settings(edit rng)
+  settings = random_settings(edit rng, allow_typing: each(false, true))
   strokes = random_stream(edit rng, settings.format)
   expected = plain_events(strokes, settings)
   expect run_with_timer(strokes, settings) == expected
@@ -254,9 +323,9 @@ test "the filter agrees with the plain version, with or without a timer" (seed: 
   expect events == expected
 }
 
-test "a stroke comes out as soon as its burst can't be a tag, and no sooner" (seed: u64) {
+test "without typing, a stroke comes out as soon as its burst can't be a tag" (seed: u64) {
   var rng = random.new(seed)
-  settings = random_settings(edit rng)
+  settings = random_settings(edit rng, allow_typing: false)
   strokes = random_stream(edit rng, settings.format)
   starts = plain_starts(strokes, settings)
   var filter = Filter.new(settings), out = 0
@@ -278,7 +347,7 @@ test "a stroke comes out as soon as its burst can't be a tag, and no sooner" (se
 test "the random streams have both scans and near misses" {
   var rng = random.new(1), scans = 0, misses = 0, extra_enters = 0, tab_scans = 0
   for _ in 0..30 {
-    settings = random_settings(edit rng)
+    settings = random_settings(edit rng, allow_typing: false)
     events = plain_events(random_stream(edit rng, settings.format), settings)
     scans += events.count(event => event is :scan(_))
     misses += events.count(event => event is :typed(stroke) and stroke.byte == 0x41)
@@ -287,6 +356,21 @@ test "the random streams have both scans and near misses" {
   }
 
   expect scans > 30 and misses > 30 and extra_enters > 10 and tab_scans > 10
+}
+
+test "the random streams have scans that only typing lets through" {
+  var rng = random.new(1), gained = 0
+  for _ in 0..30 {
+    settings = random_settings(edit rng, allow_typing: true)
+    strokes = random_stream(edit rng, settings.format)
+    without = plain_events(strokes, Settings { ..settings, allow_typing: false })
+    for i, event in plain_events(strokes, settings) {
+      if without[i] is :scan(_) { expect event == without[i] }
+      gained += Int(event is :scan(_) and without[i] is not :scan(_))
+    }
+  }
+
+  expect gained > 10
 }
 
 test "clean scans put nothing in the form, however they end and however close they come" (
@@ -312,7 +396,7 @@ test "clean scans put nothing in the form, however they end and however close th
 
 test "the application never thinks a key is down once it has come up" (seed: u64) {
   var rng = random.new(seed), down = Set<u8>()
-  settings = random_settings(edit rng)
+  settings = random_settings(edit rng, allow_typing: each(false, true))
   for event in run_with_timer(random_stream(edit rng, settings.format), settings) {
     match event {
       :typed(stroke) if stroke.byte < 0x80 => down.add(stroke.byte)
@@ -325,12 +409,31 @@ test "the application never thinks a key is down once it has come up" (seed: u64
 
 test "a typed key finds the same Shifts down as it would without the filter" (seed: u64) {
   var rng = random.new(seed), unfiltered = Set<u8>(), filtered = Set<u8>()
-  settings = random_settings(edit rng)
+  settings = random_settings(edit rng, allow_typing: false)
   for event in run_with_timer(random_stream(edit rng, settings.format), settings) {
     note_shift(event.stroke(), edit unfiltered)
     :typed(stroke) = event else continue
     note_shift(stroke, edit filtered)
     if stroke.byte < 0x80 and stroke.byte is not 0x42 | 0x43 { expect filtered == unfiltered }
+  }
+}
+
+test "with typing, a key misses only a Shift of the scan that it's typed into" (seed: u64) {
+  var rng = random.new(seed), unfiltered = Set<u8>(), filtered = Set<u8>(), scanners = Set<u8>()
+  settings = random_settings(edit rng, allow_typing: true)
+  for event in run_with_timer(random_stream(edit rng, settings.format), settings) {
+    note_shift(event.stroke(), edit unfiltered)
+    match event {
+      // A Shift that the typist holds as well isn't only the scanner's.
+      :swallowed(stroke) => if not filtered.has(stroke.byte) { note_shift(stroke, edit scanners) }
+      :scan(_) => scanners = Set()
+      :typed(stroke) => {
+        note_shift(stroke, edit filtered)
+        if stroke.byte < 0x80 and stroke.byte is not 0x42 | 0x43 {
+          expect filtered == unfiltered.difference(scanners)
+        }
+      }
+    }
   }
 }
 
