@@ -108,8 +108,8 @@ fn is_persons_press(strokes: [Stroke], at: Int, settings: Settings) -> Bool {
 }
 
 // Leaves out a person's presses and their releases, and returns the positions of the burst that the
-// last stroke then ends. Returns none if it's too long with them, or its times aren't in order.
-fn last_taps(strokes: [Stroke], settings: Settings) -> List<Int>? {
+// last stroke then ends.
+fn last_taps(strokes: [Stroke], settings: Settings) -> List<Int> {
   var kept = List<Int>(), persons = Set<u8>()
   for i, stroke in strokes {
     is_persons_release = persons.swap_remove(stroke.byte % 0x80) and stroke.byte >= 0x80
@@ -120,11 +120,11 @@ fn last_taps(strokes: [Stroke], settings: Settings) -> List<Int>? {
     }
   }
 
-  start = try plain_starts(kept.map(i => strokes[i]), settings)[kept.size - 1]
-  whole = strokes[kept[start]..]
-  if not is_short(whole, settings) or not whole.is_sorted_by(stroke => stroke.at) { return none }
-  copy kept[start..]
+  start = plain_starts(kept.map(i => strokes[i]), settings)[kept.size - 1]
+  copy kept[(start else panic("a press is in a burst"))..]
 }
+
+fn is_in_order(strokes: [Stroke]) -> Bool { strokes.is_sorted_by(stroke => stroke.at) }
 
 // Returns the scan that the last stroke ends, and the positions of the strokes that it takes.
 // `start` is where that stroke's burst starts.
@@ -143,8 +143,10 @@ fn plain_scan_at_end(strokes: [Stroke], start: Int, settings: Settings) -> (Scan
   if not settings.allow_typing { return none }
 
   // Once the clock has been set back, the times in earlier bursts mean nothing.
-  from = if strokes.is_sorted_by(stroke => stroke.at) { 0 } else { start }
-  taken = (try last_taps(strokes[from..], settings)).map(i => from + i)
+  from = if is_in_order(strokes) { 0 } else { start }
+  taken = last_taps(strokes[from..], settings).map(i => from + i)
+  whole = strokes[taken[0]..]
+  if not is_short(whole, settings) or not is_in_order(whole) { return none }
   (try plain_scan(taken.map(i => strokes[i]), settings), taken)
 }
 
@@ -341,6 +343,71 @@ test "without typing, a stroke comes out as soon as its burst can't be a tag" (s
     var quiet = copy filter
     expect quiet.advance(deadline - 1us).is_empty()
     expect quiet.advance(deadline).size == burst.size
+  }
+}
+
+// Returns how many of a burst's strokes come before the first that could still be a scan's at
+// `now`. It lets each set of the keys that are down come up at that moment, and then presses Enter.
+fn plain_passed(burst: [Stroke], from: Int, now: Duration, settings: Settings) -> Int {
+  if from == 0 and plain_deadline(burst, settings) is some(deadline) and now < deadline { return 0 }
+
+  var down = List<u8>()
+  for stroke in burst {
+    down.retain(key => key != stroke.byte % 0x80)
+    if stroke.byte < 0x80 { down.push(stroke.byte) }
+  }
+
+  var first = burst.size
+  for set in 0..1 << down.size {
+    var future = copy burst
+    for bit, key in down {
+      if ((set >> bit) & 1) == 1 { future.push(Stroke { byte: key + 0x80, at: now }) }
+    }
+
+    future.push(Stroke { byte: 0x41, at: now })
+    taps = last_taps(future, settings)
+    start = taps[0]
+    if not from <= start < first or not is_short(burst[start..], settings) { continue }
+    if now - burst[start].at >= settings.max_hold or not is_in_order(future[start..]) { continue }
+    typed = taps[..taps.size - 1].map(i => future[i])
+    if settings.layouts.any(each => could_become_tag(plain_text(typed, each), settings.format)) {
+      first = start
+    }
+  }
+
+  first
+}
+
+test "with typing, a stroke comes out as soon as it can't be a scan's, and no sooner" (seed: u64) {
+  var rng = random.new(seed)
+  settings = random_settings(edit rng, allow_typing: true)
+  strokes = random_stream(edit rng, settings.format)
+  starts = plain_starts(strokes, settings)
+  var filter = Filter.new(settings), out = 0
+  for i, stroke in strokes {
+    before = out
+    out += filter.feed(stroke).size
+    if starts[i] is none or stroke.byte is 0x41 | 0x44 {
+      expect out == i + 1 and filter.deadline() is none
+      continue
+    }
+
+    start = starts[i] else i
+    burst = strokes[start..i + 1]
+    expect out - start == plain_passed(burst, max(before - start, 0), stroke.at, settings)
+
+    // A copy of the filter shows what would happen if the stream went quiet here.
+    var quiet = copy filter, passed = out - start
+    while quiet.deadline() is some(deadline) {
+      expect quiet.advance(deadline - 1us).is_empty()
+      expect plain_passed(burst, passed, deadline - 1us, settings) == passed
+
+      later = plain_passed(burst, passed, deadline, settings)
+      expect later > passed and quiet.advance(deadline).size == later - passed
+      passed = later
+    }
+
+    expect passed == burst.size
   }
 }
 
