@@ -8,7 +8,8 @@
 // else. A scan also takes one more Enter, if that's the next press and comes within `max_gap`.
 //
 // With `allow_typing`, a burst that can't be a tag is judged again without a person's presses. The
-// filter then holds it from the first stroke that could still start a scan.
+// filter then holds it from the first stroke that could still start a scan. A person's presses may
+// also come before the extra Enter.
 
 pub module
 
@@ -57,7 +58,7 @@ pub type Filter {
   pub readonly settings: Settings,
   // This is none before the first press, and once a stroke has ended the burst.
   last_press: Duration?,
-  // When the latest scan ended, until another key is pressed.
+  // When the latest scan ended, until the burst after it has ended too.
   scan_end: Duration?,
   reason: Reason,
   queue: Queue,
@@ -202,7 +203,6 @@ fn Filter.on_stroke(edit self, stroke: Stroke) {
 
   @queue.forget_events()
   is_in_burst = @is_in_burst(stroke.at)
-  is_extra_enter = stroke.byte == keys.enter and @is_just_after_scan(stroke.at)
   if not is_in_burst {
     @pass_on_all()
   } else if @is_due(stroke.at) or @queue.is_full() {
@@ -216,19 +216,19 @@ fn Filter.on_stroke(edit self, stroke: Stroke) {
     @passed.start_burst()
   }
 
-  if stroke.is_press() {
-    @last_press = if ends_burst(stroke) { none } else { stroke.at }
-    @scan_end = none
-  } else if not is_in_burst {
+  if not is_in_burst and @last_press.take() is not none { @scan_end = none }
+  is_enter_after_scan = stroke.byte == keys.enter and @is_just_after_scan(stroke.at)
+  if ends_burst(stroke) {
     @last_press = none
+    @scan_end = none
+  } else if stroke.is_press() {
+    @last_press = stroke.at
   }
 
-  // Once some of a burst has been passed on, the rest of it can't be a scan.
+  // Once some of a burst has been passed on, it can't be a scan as a whole.
   could_be_tag = starts_burst or not @queue.held().is_empty()
   @queue.hold(stroke)
-  if is_extra_enter {
-    @queue.add_to_last_scan()
-  } else if could_be_tag
+  if could_be_tag
       and @reason is :burst(reading)
       and reading.extended(@queue.held(), @settings.format, @settings.layouts) is some(next) {
     @reason = :burst(next)
@@ -236,16 +236,24 @@ fn Filter.on_stroke(edit self, stroke: Stroke) {
       @queue.swallow(next.progress.number, @settings.layouts[next.choice], :burst)
       @scan_end = stroke.at
     }
-  } else {
-    (count, deadline) = skip_typing(edit @passed, @queue.held(), 0, stroke.at, @settings)
+
+    return
+  }
+
+  (count, deadline) = skip_typing(edit @passed, @queue.held(), 0, stroke.at, @settings)
+  if deadline is some(until) {
     @queue.pass_on(count)
-    if deadline is some(until) {
-      @reason = :taps(until)
-      if ends_burst(stroke) and read_taps(@queue.held(), @settings) is some(tag) {
-        @queue.swallow(tag.progress.number, @settings.layouts[tag.choice], :taps(@settings.max_gap))
-        @scan_end = stroke.at
-      }
+    @reason = :taps(until)
+    if ends_burst(stroke) and read_taps(@queue.held(), @settings) is some(tag) {
+      @queue.swallow(tag.progress.number, @settings.layouts[tag.choice], :taps(@settings.max_gap))
+      @scan_end = stroke.at
     }
+  } else if is_enter_after_scan
+      and (starts_burst or (@settings.allow_typing and @passed.last_tap is none)) {
+    @queue.pass_on(count - 1)
+    @queue.add_to_last_scan()
+  } else {
+    @queue.pass_on(count)
   }
 }
 

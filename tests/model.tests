@@ -150,6 +150,20 @@ fn plain_scan_at_end(strokes: [Stroke], start: Int, settings: Settings) -> (Scan
   (try plain_scan(taken.map(i => strokes[i]), settings), taken)
 }
 
+// The next press after the scan at `end` is the scan's too, if it's an Enter that comes within a
+// gap. With typing, a person's presses may come first, unless a clock that's set back splits them.
+fn plain_extra_enter(strokes: [Stroke], starts: [Int?], end: Int, settings: Settings) -> Int? {
+  first = end + 1 + try strokes[end + 1..].find_where(other => other.byte < 0x80)
+  for i in first..strokes.size {
+    if strokes[i].byte >= 0x80 { continue }
+    if settings.allow_typing and is_persons_press(strokes, i, settings) { continue }
+    is_in_time = 0s <= strokes[i].at - strokes[end].at < settings.max_gap
+    return if strokes[i].byte == 0x41 and is_in_time and starts[i] == first { i } else { none }
+  }
+
+  none
+}
+
 fn plain_events(strokes: [Stroke], settings: Settings) -> List<Event> {
   var events = strokes.map(stroke => Event.typed(stroke))
   starts = plain_starts(strokes, settings)
@@ -163,11 +177,9 @@ fn plain_events(strokes: [Stroke], settings: Settings) -> List<Event> {
 
       events[i] = :scan(scan)
 
-      // The very next press is the scan's too, if it's an Enter that comes within a gap.
-      next = i + 1 + (strokes[i + 1..].find_where(other => other.byte < 0x80) else continue)
-      if strokes[next].byte == 0x41 and 0s <= strokes[next].at - stroke.at < settings.max_gap {
-        events[next] = :swallowed(strokes[next])
-      }
+      // If this is a scan of its own, that's put right when the loop gets to it.
+      next = plain_extra_enter(strokes, starts, i, settings) else continue
+      events[next] = :swallowed(strokes[next])
     }
   }
 

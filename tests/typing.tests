@@ -2,7 +2,7 @@
 
 import ../keys { Key, right_shift }
 import ../playback
-import ../wedge { Event, Filter, Layout, Settings, Stroke }
+import ../wedge { Event, Filter, Format, Layout, Settings, Stroke }
 
 const typing = Settings { allow_typing: true }
 
@@ -156,4 +156,30 @@ test "a flush spoils only a scan that has begun" {
   }
 
   expect events.any(event => event is :scan(_)) == (flushed_after == 1)
+}
+
+test "a person's keys may come during a scan, and before its extra Enter" {
+  // The Tab goes down at 192ms, and the Enter at 196ms.
+  persons = merged(keypress(j, 121ms, 201ms), keypress(keys.space, 195ms, 275ms))
+  out = run(merged(scanner("SKI-12345670\t\n", layout: :french), persons))
+  expect scans(out) == [(12345670, :french)] and typed(out) == persons
+}
+
+test "a tap before the extra Enter keeps it from being swallowed, and a person's press doesn't" {
+  // A is passed on at once, and S and Shift are held.
+  key: Key = each(a, s, right_shift)
+  up_at = each(175ms, 300ms)
+  allow_typing = each(false, true)
+  (between, enter) = (keypress(key, 170ms, up_at), keypress(keys.enter, 180ms, 185ms))
+  out = run(merged(the_scan() + enter, between), Settings { allow_typing })
+  expect scans(out) == [(73513537, :us)]
+  expect typed(out)
+    == if allow_typing and up_at == 300ms { between } else { merged(between, enter) }
+}
+
+test "an Enter that ends a scan of its own isn't the extra one, even if no key was tapped" {
+  settings = Settings { ..typing, format: Format { prefix: "", digits: 2 } }
+  presses = scanner("24\n", 112ms).filter(stroke => stroke.is_press())
+  out = run(scanner("17\n") + presses, settings)
+  expect scans(out) == [(17, :us), (24, :us)] and typed(out).is_empty()
 }
