@@ -47,7 +47,7 @@ pub data Settings {
   // No stroke is held longer than this, so a scan has to take less.
   max_hold: Delay = 500ms,
   // Whether a scan is read even if a person presses keys during it, or just before it.
-  allow_typing: Bool = false,
+  allow_typing: Bool = true,
 }
 
 // Why strokes are held. Either the whole burst is a tag so far, or some of its taps could be one

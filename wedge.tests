@@ -32,6 +32,7 @@ test "the defaults are the ones that the README gives" {
     layouts: [:us, :german, :french, :czech, :dvorak],
     max_gap: 30ms,
     max_hold: 500ms,
+    allow_typing: true,
   }
 }
 
@@ -72,12 +73,14 @@ test "a barcode that's a tag on another layout is taken for one, unless that lay
   expect is_all_typing(strokes, Settings { layouts: [:us, :french, :czech, :dvorak] })
 }
 
-test "a person's key spoils a scan if it's pressed during it, or less than a gap before it" {
+test "without typing, a key spoils a scan if it's pressed during it, or less than a gap before" {
   // The scan's presses are from 1000ms to 1060ms.
   (down_at, is_spoiled) = each((970ms, false), (971ms, true), (1031ms, true))
   key = playback.strokes("a", :us, down_at, 80ms)
   strokes = (key + scanner(tag, 1s)).sorted_by(stroke => stroke.at)
-  expect typed(run(strokes)) == if is_spoiled { strokes } else { key }
+  expect typed(run(strokes, Settings { allow_typing: false }))
+    == if is_spoiled { strokes } else { key }
+  expect typed(run(strokes)) == key
 }
 
 test "a tag that's typed by hand is passed on" {
@@ -105,11 +108,12 @@ test "a key that could start a tag is held for one gap" {
 }
 
 test "a burst is passed on at its wrong check digit, without waiting for Enter" {
-  // The last of these strokes is the digit's release.
+  // The last of these strokes is the digit's release. Until then, it may be a person's.
   strokes = scanner("SKI-12345671")
-  var filter = Filter.new()
-  for stroke in strokes[..strokes.size - 2] { expect filter.feed(stroke).is_empty() }
-  expect filter.feed(strokes[strokes.size - 2]).size == strokes.size - 1
+  (allow_typing, at) = each((false, strokes.size - 2), (true, strokes.size - 1))
+  var filter = Filter.new(Settings { allow_typing })
+  for stroke in strokes[..at] { expect filter.feed(stroke).is_empty() }
+  expect filter.feed(strokes[at]).size == at + 1
 }
 
 test "a scan's presses have to be less than a gap apart" {

@@ -5,8 +5,9 @@ import ../wedge { Filter, Layout, Stroke }
 
 const stroke_count = 10_000_000
 
-fn time(name: Str, text: Str, layout: Layout, step: Duration) {
-  strokes = playback.strokes(text, layout, 0s, step)
+fn time(name: Str, text: Str, layout: Layout, step: Duration, typing: Str = "") {
+  played = playback.strokes(text, layout, 0s, step) + playback.strokes(typing, :us, 11ms, 80ms)
+  strokes = played.sorted_by(stroke => stroke.at)
   rounds = stroke_count / strokes.size
   var filter = Filter.new(), typed = 0, scans = 0
   start = Clock.monotonic()
@@ -29,4 +30,5 @@ fn main() {
   time("scans on the first layout", "SKI-73513537\n", :us, 2ms)
   time("scans on a later layout", "SKI-73513537\n", :czech, 2ms)
   time("wrong check digits", "SKI-73513538\n", :us, 2ms)
+  time("scans that are typed over", "SKI-73513537\n", :us, 2ms, typing: "a")
 }

@@ -473,6 +473,41 @@ test "clean scans put nothing in the form, however they end and however close th
   expect scanned == labels
 }
 
+// A scanner's strokes, each of which is a tap. Its keys may overlap, but come up before its ending.
+fn random_taps(edit rng: random.Rng, text: Str) -> List<Stroke> {
+  var strokes = playback.strokes(text, Layout.all[rng.below(5)], 1s, 1ms * rng.between(1, 7))
+  end = strokes.first_where(stroke => stroke.byte is 0x41 | 0x44)?.at else panic("it has an ending")
+  for i in 0..strokes.size {
+    if strokes[i].byte < 0x80 or strokes[i].at > end or strokes[i].byte == 0xc2 { continue }
+    next = strokes[i + 1..].first_where(later => later.byte == strokes[i].byte - 0x80)?.at else end
+    strokes[i].at = min(strokes[i].at + 1ms * rng.below(22), next - 1us)
+  }
+
+  strokes.sorted_by(stroke => stroke.at)
+}
+
+test "typing over a clean scan gives the same scan, and the form gets just the typing" (seed: u64) {
+  var rng = random.new(seed), typing = List<Stroke>()
+  label = random_label(edit rng, Format {}, is_checked: true)
+  scanned = random_taps(edit rng, label + endings[rng.below(endings.size)])
+
+  // Up to 40 keys fit in the buffer beside the tag, on any layout.
+  var free = List.filled_by(128, key => u8(key))
+  free.retain(key => key is not 0x41..=0x44 and not scanned.any(stroke => stroke.byte == key))
+  for key in free {
+    if not rng.chance(if key <= 0x0a { 0.5 } else { 0.1 }) or typing.size == 80 { continue }
+    at = 900ms + 1us * rng.below(450_000)
+    typing.push(Stroke { byte: key, at })
+    typing.push(Stroke { byte: key + 0x80, at: at + 30ms + 1ms * rng.below(3) * rng.below(50) })
+  }
+
+  typing.sort_by(stroke => stroke.at)
+  events = run_with_timer((scanned + typing).sorted_by(stroke => stroke.at), Settings {})
+  expect events.filter(event => event is not :typed(_)) == run_with_timer(scanned, Settings {})
+  expect events.filter(event => event is :typed(_)).map(event => event.stroke()) == typing
+  expect events.count(event => event is :scan(_)) == 1
+}
+
 test "the application never thinks a key is down once it has come up" (seed: u64) {
   var rng = random.new(seed), down = Set<u8>()
   settings = random_settings(edit rng, allow_typing: each(false, true))

@@ -4,8 +4,6 @@ import ../keys { Key, right_shift }
 import ../playback
 import ../wedge { Event, Filter, Format, Layout, Settings, Stroke }
 
-const typing = Settings { allow_typing: true }
-
 const a: Key = 0x20
 const s: Key = 0x21
 const j: Key = 0x26
@@ -29,7 +27,7 @@ fn merged(one: [Stroke], other: [Stroke]) -> List<Stroke> {
 data Output { event: Event, at: Duration }
 
 // Feeds the strokes, and advances the clock to each deadline.
-fn run(strokes: [Stroke], settings: Settings = typing) -> List<Output> {
+fn run(strokes: [Stroke], settings: Settings = Settings {}) -> List<Output> {
   var filter = Filter.new(settings), out = List<Output>()
   for i, stroke in strokes {
     for event in filter.feed(stroke) { out.push(Output { event, at: stroke.at }) }
@@ -108,7 +106,7 @@ test "what isn't a scan without the person's keys is all passed on" {
 }
 
 test "a key waits behind one that could start a tag, until that has been down for a gap" {
-  var filter = Filter.new(typing)
+  var filter = Filter.new()
   presses = [Stroke.press(s, 0s), Stroke.press(a, 10ms)]
   for stroke in presses { expect filter.feed(stroke).is_empty() }
   expect filter.deadline() == 30ms
@@ -149,7 +147,7 @@ test "a person's strokes count toward the buffer inside a scan, and not before i
 
 test "a flush spoils only a scan that has begun" {
   flushed_after = each(1, 3)
-  var filter = Filter.new(typing), events = List<Event>()
+  var filter = Filter.new(), events = List<Event>()
   for i, stroke in merged(the_scan(), keypress(right_shift, 90ms, 200ms)) {
     if i == flushed_after { events.extend(filter.flush()) }
     events.extend(filter.feed(stroke))
@@ -178,7 +176,7 @@ test "a tap before the extra Enter keeps it from being swallowed, and a person's
 }
 
 test "an Enter that ends a scan of its own isn't the extra one, even if no key was tapped" {
-  settings = Settings { ..typing, format: Format { prefix: "", digits: 2 } }
+  settings = Settings { format: Format { prefix: "", digits: 2 } }
   presses = scanner("24\n", 112ms).filter(stroke => stroke.is_press())
   out = run(scanner("17\n") + presses, settings)
   expect scans(out) == [(17, :us), (24, :us)] and typed(out).is_empty()
