@@ -240,7 +240,9 @@ fn Filter.on_stroke(edit self, stroke: Stroke) {
     return
   }
 
-  (count, deadline) = skip_typing(edit @passed, @queue.held(), 0, stroke.at, @settings)
+  // A stroke that's on its own has been judged already, which saves ordinary typing a second look.
+  from = if is_in_burst { 0 } else { 1 }
+  (count, deadline) = skip_typing(edit @passed, @queue.held(), from, stroke.at, @settings)
   if deadline is some(until) {
     @queue.pass_on(count)
     @reason = :taps(until)
@@ -291,6 +293,7 @@ fn Filter.on_flush(edit self) {
 }
 
 fn Filter.pass_on_all(edit self) {
+  if @queue.held().is_empty() { return }
   for stroke in @queue.held() { @passed.add(stroke) }
   @queue.pass_on(@queue.held().size)
 }
