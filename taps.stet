@@ -1,6 +1,7 @@
 // Tells a scanner's presses from a person's. A scanner taps its keys, and a person's stay down
 // longer.
 
+import ./bursts { is_ending }
 import ./keys { Key, Stroke, enter, key_count, tab }
 
 // A press is `undecided` while its key is still down, and no Enter or Tab has come since.
@@ -10,7 +11,11 @@ pub type Owner = scanner | person | undecided
 // scanner's, if its key's next stroke is a release that comes before the next Enter or Tab, and
 // within `max_gap`. For a Shift, the time doesn't matter.
 pub fn owner(press: Stroke, later: [Stroke], max_gap: Duration) -> Owner {
-  for stroke in later {
+  claim result == owner_of(press, later, max_gap)
+
+  for i, stroke in later {
+    invariant owner_of(press, later, max_gap) == owner_of(press, later[i..], max_gap)
+
     if ends_burst(stroke) { return :person }
     if stroke.key() != press.key() { continue }
     is_tap = not stroke.is_press() and (press.is_shift() or stroke.at < press.at + max_gap)
@@ -31,33 +36,169 @@ pub type PassedOn {
   // The keys that are still down, and so may yet be taps.
   is_down: [Bool; key_count],
   pressed_at: [Duration; key_count],
+  pub readonly strokes: ProofOnly<List<Stroke>>,
 }
+  claim @last_tap == last_tap_in(@strokes, @max_gap)
+  claim every key: Key {
+    down_since(@strokes, key) == if @is_down[key] { @pressed_at[key] } else { none }
+  }
 
 pub fn PassedOn.new(max_gap: Duration) -> PassedOn {
-  PassedOn { max_gap, last_tap: none, is_down: [false; key_count], pressed_at: [0s; key_count] }
+  claim result.max_gap == max_gap
+
+  PassedOn {
+    max_gap,
+    last_tap: none,
+    is_down: [false; key_count],
+    pressed_at: [0s; key_count],
+    strokes: proof_only([]),
+  }
 }
 
 pub fn PassedOn.start_burst(edit self) {
+  claim @strokes.size == 0 and @max_gap == old @max_gap
+
   @last_tap = none
   @is_down = [false; key_count]
+  @strokes = proof_only([])
 }
 
 pub fn PassedOn.add(edit self, stroke: Stroke) {
+  claim @strokes == old @strokes + [stroke] and @max_gap == old @max_gap
+
   if @tap_released_by(stroke.key(), [stroke]) is some(at) { @last_tap = max(at, @last_tap else at) }
   @is_down[stroke.key()] = stroke.is_press()
   @pressed_at[stroke.key()] = stroke.at
+  if ends_burst(stroke) { @is_down = [false; key_count] }
+  @strokes = proof_only(@strokes + [stroke])
+}
+
+// Whether any of the strokes is a tap.
+pub fn PassedOn.has_tap(self) -> Bool {
+  claim result == any i in 0..@strokes.size { is_tap(@strokes, i, @max_gap) }
+
+  proof a_tap_is_remembered(@strokes, [], @max_gap)
+  @last_tap is not none
 }
 
 // Whether a tap was passed on less than `max_gap` before `at`. `held` is the rest of the burst,
 // which may have its release.
 pub fn PassedOn.has_tap_near(self, at: Duration, held: [Stroke]) -> Bool {
+  claim result == has_tap_before(@strokes + held, @strokes.size, at, @max_gap)
+
+  proof taps_are_remembered(@strokes, held, at, @max_gap)
   (@last_tap is some(tap) and at < tap + @max_gap)
     or held.any(stroke => @tap_released_by(stroke.key(), held) is some(tap) and at < tap + @max_gap)
 }
 
 // If this key is down, and the later strokes make that a tap, returns when it went down.
 fn PassedOn.tap_released_by(self, key: Key, later: [Stroke]) -> Duration? {
+  claim result == tap_across(@strokes, key, later, @max_gap)
+
   if not @is_down[key] { return none }
   press = Stroke.press(key, @pressed_at[key])
   if owner(press, later, @max_gap) is :scanner { press.at } else { none }
+}
+
+// The claims are written in terms of these definitions, which are never compiled.
+
+pub spec fn owner_of(press: Stroke, later: [Stroke], max_gap: Duration) -> Owner {
+  claim (result is :undecided)
+    == every stroke in later { stroke.key() != press.key() and not is_ending(stroke) }
+  claim if result is :scanner {
+    any stroke in later { stroke.key() == press.key() }
+  }
+
+  next = later.first() else return :undecided
+  if is_ending(next) { return :person }
+  if next.key() != press.key() { return owner_of(press, later[1..], max_gap) }
+  if next.is_press() { return :person }
+  if press.is_shift() or next.at < press.at + max_gap { :scanner } else { :person }
+}
+
+// Whether the stroke at `at` presses a key other than Enter or Tab, and has this owner.
+pub spec fn is_owned_by(who: Owner, strokes: [Stroke], at: Int, max_gap: Duration) -> Bool {
+  stroke = strokes.get(at) else return false
+  stroke.is_press()
+    and not is_ending(stroke)
+    and owner_of(stroke, strokes[at + 1..], max_gap) == who
+}
+
+pub spec fn is_tap(strokes: [Stroke], at: Int, max_gap: Duration) -> Bool {
+  is_owned_by(:scanner, strokes, at, max_gap)
+}
+
+// Whether one of the first `count` strokes is a tap, and went down less than `max_gap` before `at`.
+pub spec fn has_tap_before(strokes: [Stroke], count: Int, at: Duration, max_gap: Duration) -> Bool {
+  any i, stroke in strokes {
+    i < count and is_tap(strokes, i, max_gap) and at < stroke.at + max_gap
+  }
+}
+
+// When the key went down, if that press is undecided.
+spec fn down_since(strokes: [Stroke], key: Key) -> Duration? {
+  last = try strokes.last()
+  if is_ending(last) { return none }
+  if last.key() != key { return down_since(strokes[..strokes.size - 1], key) }
+  if last.is_press() { last.at } else { none }
+}
+
+// When the key went down in `before`, if `later` makes that a tap.
+spec fn tap_across(before: [Stroke], key: Key, later: [Stroke], max_gap: Duration) -> Duration? {
+  at = try down_since(before, key)
+  if owner_of(Stroke { byte: key, at }, later, max_gap) is :scanner { at } else { none }
+}
+
+spec fn last_tap_in(strokes: [Stroke], max_gap: Duration) -> Duration? {
+  last = try strokes.last()
+  before = strokes[..strokes.size - 1]
+  at = tap_across(before, last.key(), [last], max_gap) else return last_tap_in(before, max_gap)
+  max(at, last_tap_in(before, max_gap) else at)
+}
+
+proof fn taps_are_remembered(before: [Stroke], later: [Stroke], at: Duration, max_gap: Duration) {
+  claim has_tap_before(before + later, before.size, at, max_gap)
+    == ((last_tap_in(before, max_gap) is some(tap) and at < tap + max_gap) or any key: Key {
+      tap_across(before, key, later, max_gap) is some(tap) and at < tap + max_gap
+    })
+
+  if before.last() is some(last) {
+    rest = before[..before.size - 1]
+    taps_are_remembered(rest, [last] + later, at, max_gap)
+    prove rest + ([last] + later) == before + later
+    prove ([last] + later)[1..] == later
+    prove (before + later)[before.size..] == later
+    prove is_tap(before + later, rest.size, max_gap)
+      == (tap_across(before, last.key(), later, max_gap) is not none)
+    prove tap_across(rest, last.key(), [last] + later, max_gap)
+      == tap_across(rest, last.key(), [last], max_gap)
+    prove every key: Key {
+      if key != last.key() {
+        tap_across(rest, key, [last] + later, max_gap) == tap_across(before, key, later, max_gap)
+      }
+    }
+  }
+}
+
+proof fn a_tap_is_remembered(before: [Stroke], later: [Stroke], max_gap: Duration) {
+  claim (any i in 0..before.size { is_tap(before + later, i, max_gap) })
+    == (last_tap_in(before, max_gap) is not none
+      or any key: Key { tap_across(before, key, later, max_gap) is not none })
+
+  if before.last() is some(last) {
+    rest = before[..before.size - 1]
+    a_tap_is_remembered(rest, [last] + later, max_gap)
+    prove rest + ([last] + later) == before + later
+    prove ([last] + later)[1..] == later
+    prove (before + later)[before.size..] == later
+    prove is_tap(before + later, rest.size, max_gap)
+      == (tap_across(before, last.key(), later, max_gap) is not none)
+    prove tap_across(rest, last.key(), [last] + later, max_gap)
+      == tap_across(rest, last.key(), [last], max_gap)
+    prove every key: Key {
+      if key != last.key() {
+        tap_across(rest, key, [last] + later, max_gap) == tap_across(before, key, later, max_gap)
+      }
+    }
+  }
 }

@@ -251,7 +251,7 @@ fn Filter.on_stroke(edit self, stroke: Stroke) {
       @scan_end = stroke.at
     }
   } else if is_enter_after_scan
-      and (starts_burst or (@settings.allow_typing and @passed.last_tap is none)) {
+      and (starts_burst or (@settings.allow_typing and not @passed.has_tap())) {
     @queue.pass_on(count - 1)
     @queue.add_to_last_scan()
   } else {
