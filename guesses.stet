@@ -7,10 +7,14 @@
 // only for what they type. Of those that are undecided, it's best to take one that the prefix
 // needs, and to leave out a digit, which could only bring the check digit nearer.
 
+part proofs/guesses
+
+import ./bursts { is_ending, last_press_in }
 import ./keys { Key, Stroke, left_shift, right_shift }
-import ./reading { Reading }
-import ./taps { ends_burst, owner }
-import ./wedge { Settings }
+import ./layouts { Layout, a_char_has_one_key, key_for }
+import ./reading { Reading, a_misfit_is_final, fits, is_down, text_of }
+import ./taps { ends_burst, is_owned_by, owner, owner_of }
+import ./wedge { Settings, first_fit, is_fast }
 
 // The pivot's position, and whether each Shift that's still down is taken for a tap.
 type Guess { pivot: Size, takes_left_shift: Bool, takes_right_shift: Bool }
@@ -18,16 +22,39 @@ type Guess { pivot: Size, takes_left_shift: Bool, takes_right_shift: Bool }
 // Returns the moment from which no scan could start with the first of these strokes, if no more
 // come. Returns none if that's so already. They're the latest strokes of a burst.
 pub fn deadline_of_taps(strokes: [Stroke], now: Duration, settings: Settings) -> Duration? {
+  proved require strokes.size <= 128
+
+  claim could_start_scan(strokes, now, settings) == (result is not none)
+  claim if result is some(deadline) {
+    now < deadline and could_start_scan_until(strokes, deadline, settings)
+  }
+
+  proof a_scan_starts_with_a_press(strokes, now, settings)
   first = try strokes.first()
   if not first.is_press() or now >= first.at + settings.max_hold { return none }
   if not is_in_order(strokes, now) { return none }
 
+  proof pivots_are_enough(strokes, now, settings)
   var has_later_tap = false
   for pivot, stroke in reverse strokes {
+    invariant has_later_tap == has_tap_from(strokes, pivot, settings.max_gap)
+    invariant every i in pivot..strokes.size { not is_good_pivot(strokes, i, settings) }
+
     if now >= stroke.at + settings.max_gap { break }
     if not stroke.is_press() { continue }
     is_tap = owner(stroke, strokes[pivot + 1..], settings.max_gap) is :scanner
     if not (is_tap and has_later_tap) and fits_with_pivot(strokes, pivot, settings) {
+      prove is_good_pivot(strokes, pivot, settings)
+      prove every at: Duration {
+        if runs_forward(strokes, at) {
+          could_start_scan(strokes, at, settings)
+            == (at < first.at + settings.max_hold and at < stroke.at + settings.max_gap)
+        }
+      } by {
+        pivots_are_enough(strokes, at, settings)
+      }
+
+      proof last_press_is_latest(strokes, pivot, now)
       return min(first.at + settings.max_hold, stroke.at + settings.max_gap)
     }
 
@@ -40,15 +67,36 @@ pub fn deadline_of_taps(strokes: [Stroke], now: Duration, settings: Settings) ->
 // Reads strokes that end with Enter or Tab, which leaves nothing to guess.
 pub fn read_taps(strokes: [Stroke], settings: Settings) -> Reading? {
   require strokes.size > 0
+  proved require is_ending(strokes[strokes.size - 1])
+
+  spec own = without_persons(strokes, settings.max_gap)
+
+  claim (result is not none)
+    == (not is_owned_by(:person, strokes, 0, settings.max_gap)
+      and is_fast(own, settings)
+      and first_fit(own, settings) is not none)
+  claim if result is some(reading) {
+    reading.choice < settings.layouts.size
+      and first_fit(own, settings) == settings.layouts[reading.choice]
+      and reading.has_read(own, settings.format, settings.layouts[reading.choice])
+  }
 
   guess = Guess { pivot: strokes.size - 1, takes_left_shift: false, takes_right_shift: false }
+  prove every layout: Layout { guess.taken(strokes, strokes.size, layout, settings) == own } by {
+    an_ending_leaves_no_guess(guess, strokes, layout, settings)
+  }
+
   guess.read(strokes, settings)
 }
 
 // If the clock was set back, there's no telling how long a key was down.
 fn is_in_order(strokes: [Stroke], now: Duration) -> Bool {
+  claim result == runs_forward(strokes, now)
+
   var next = now
-  for stroke in reverse strokes {
+  for i, stroke in reverse strokes {
+    invariant runs_forward(strokes[i..], now) and next == (strokes.get(i)?.at else now)
+
     if stroke.at > next { return false }
     next = stroke.at
   }
@@ -57,27 +105,40 @@ fn is_in_order(strokes: [Stroke], now: Duration) -> Bool {
 }
 
 fn fits_with_pivot(strokes: [Stroke], pivot: Size, settings: Settings) -> Bool {
+  claim result == has_guess(strokes, pivot, settings)
+
   is_left_down = is_still_down(strokes, left_shift)
   is_right_down = is_still_down(strokes, right_shift)
-  for takes_left_shift in [false, true] {
-    if takes_left_shift and not is_left_down { continue }
-    for takes_right_shift in [false, true] {
-      if takes_right_shift and not is_right_down { continue }
-      guess = Guess { pivot, takes_left_shift, takes_right_shift }
-      if guess.read(strokes, settings) is not none { return true }
-    }
-  }
+  fits_with(strokes, pivot, false, false, settings)
+    or (is_left_down and fits_with(strokes, pivot, true, false, settings))
+    or (is_right_down and fits_with(strokes, pivot, false, true, settings))
+    or (is_left_down and is_right_down and fits_with(strokes, pivot, true, true, settings))
+}
 
-  false
+fn fits_with(strokes: [Stroke], pivot: Size, left: Bool, right: Bool, settings: Settings) -> Bool {
+  guess = Guess { pivot, takes_left_shift: left, takes_right_shift: right }
+  guess.read(strokes, settings) is not none
 }
 
 fn is_still_down(strokes: [Stroke], key: Key) -> Bool {
+  claim result == ends_down(strokes, key)
+
   strokes.last_where(stroke => stroke.key() == key) is some(last) and last.is_press()
 }
 
 // Reads the guess on the first layout that it fits.
 fn Guess.read(self, strokes: [Stroke], settings: Settings) -> Reading? {
+  claim (result is not none) == any layout in settings.layouts { @works(strokes, layout, settings) }
+  claim if result is some(reading) {
+    settings.layouts.get(reading.choice) is some(layout)
+      and @works(strokes, layout, settings)
+      and reading.has_read(@taken(strokes, strokes.size, layout, settings), settings.format, layout)
+      and every i in 0..reading.choice { not @works(strokes, settings.layouts[i], settings) }
+  }
+
   for choice in 0..settings.layouts.size {
+    invariant every i in 0..choice { not @works(strokes, settings.layouts[i], settings) }
+
     if @read_on(choice, strokes, settings) is some(reading) { return reading }
   }
 
@@ -87,12 +148,39 @@ fn Guess.read(self, strokes: [Stroke], settings: Settings) -> Reading? {
 fn Guess.read_on(self, choice: Size, strokes: [Stroke], settings: Settings) -> Reading? {
   require choice < settings.layouts.size
 
-  var reading = Reading.new(choice), last_tap = (try strokes.first()).at
+  spec on = settings.layouts[choice]
+
+  claim (result is not none) == @works(strokes, on, settings)
+  claim if result is some(found) {
+    found.choice == choice
+      and found.has_read(@taken(strokes, strokes.size, on, settings), settings.format, on)
+  }
+
+  layout = settings.layouts[choice]
+  first = try strokes.first()
+  proof a_failed_guess_is_final(self, strokes, 1, strokes.size, layout, settings)
+  if not first.is_press() { return none }
+  var reading = Reading.new(choice), last_tap = first.at
   for i, stroke in strokes {
-    if stroke.at >= last_tap + settings.max_gap { return none }
-    next = reading.after(stroke, settings.format, settings.layouts[choice])
+    invariant reading.choice == choice
+      and reading.has_read(@taken(strokes, i, layout, settings), settings.format, layout)
+    invariant if i == 0 {
+      last_tap == first.at
+    } else {
+      @works_up_to(strokes, i, layout, settings)
+        and @taken(strokes, i, layout, settings).first() == first
+        and last_press_in(@taken(strokes, i, layout, settings)) == last_tap
+    }
+
+    proof a_failed_guess_is_final(self, strokes, i + 1, strokes.size, layout, settings)
+    next = reading.after(stroke, settings.format, layout)
     is_needed = next is not none and reading.progress.is_in_prefix(settings.format)
+    prove is_needed
+      == is_needed_after(@taken(strokes, i, layout, settings), stroke, layout, settings)
     if @takes(strokes, i, is_needed, settings.max_gap) {
+      is_in_time =
+        0s <= stroke.at - last_tap < settings.max_gap and stroke.at - first.at < settings.max_hold
+      if not is_in_time { return none }
       reading = try next
       if stroke.is_press() { last_tap = stroke.at }
     } else if i == 0 or i == @pivot {
@@ -108,6 +196,8 @@ fn Guess.read_on(self, choice: Size, strokes: [Stroke], settings: Settings) -> R
 fn Guess.takes(self, strokes: [Stroke], at: Size, is_needed: Bool, max_gap: Duration) -> Bool {
   require at < strokes.size
 
+  claim result == @would_take(strokes, at, is_needed, max_gap)
+
   stroke = strokes[at]
   if not stroke.is_press() or ends_burst(stroke) { return true }
   match owner(stroke, strokes[at + 1..], max_gap) {
@@ -116,5 +206,93 @@ fn Guess.takes(self, strokes: [Stroke], at: Size, is_needed: Bool, max_gap: Dura
     :undecided if stroke.key() == left_shift => @takes_left_shift
     :undecided if stroke.key() == right_shift => @takes_right_shift
     :undecided => at == @pivot or (at > @pivot and is_needed)
+  }
+}
+
+// The claims are written in terms of these definitions, which are never compiled.
+
+// Whether the keys that are down could still come up in such a way that the taps are fast, begin
+// with the first stroke, and type the start of a tag.
+pub spec fn could_start_scan(strokes: [Stroke], now: Duration, settings: Settings) -> Bool {
+  0 < strokes.size <= 128
+    and runs_forward(strokes, now)
+    and now < strokes[0].at + settings.max_hold
+    and any picks: [Bool] {
+      any layout in settings.layouts { could_be_taps(strokes, picks, now, layout, settings) }
+    }
+}
+
+// Whether that's so from the last stroke up to the deadline, and no longer.
+pub spec fn could_start_scan_until(
+  strokes: [Stroke],
+  deadline: Duration,
+  settings: Settings,
+) -> Bool {
+  last = strokes.last() else return false
+  runs_forward(strokes, last.at)
+    and last.at < deadline <= strokes[0].at + settings.max_hold
+    and last_press_in(strokes) is some(last_press)
+    and deadline <= last_press + settings.max_gap
+    and every now: Duration {
+      could_start_scan(strokes, now, settings) == (last.at <= now < deadline)
+    }
+}
+
+// `picks` says which of the strokes would be read as the scanner's.
+pub spec fn could_be_taps(
+  strokes: [Stroke],
+  picks: [Bool],
+  now: Duration,
+  layout: Layout,
+  settings: Settings,
+) -> Bool {
+  taps = picked(strokes, picks)
+  is_possible(strokes, picks, now, settings.max_gap)
+    and picks.first() == true
+    and is_fast(taps, settings)
+    and fits(taps, settings.format, layout)
+    and last_press_in(taps) is some(last)
+    and now < last + settings.max_gap
+}
+
+// Only a person's presses and undecided ones are left out. An undecided one can be picked only if
+// it still has time to come up.
+pub spec fn is_possible(
+  strokes: [Stroke],
+  picks: [Bool],
+  now: Duration,
+  max_gap: Duration,
+) -> Bool {
+  picks.size >= strokes.size and every i, stroke in strokes {
+    if is_owned_by(:undecided, strokes, i, max_gap) {
+      if picks[i] and not stroke.is_shift() { now < stroke.at + max_gap }
+    } else {
+      picks[i] == not is_owned_by(:person, strokes, i, max_gap)
+    }
+  }
+}
+
+pub spec fn picked(strokes: [Stroke], picks: [Bool]) -> [Stroke] {
+  last = strokes.last() else return []
+  before = picked(strokes[..strokes.size - 1], picks)
+  if picks.get(strokes.size - 1) == true { before + [last] } else { before }
+}
+
+// Leaves out a person's presses. Their releases stay, and type nothing.
+pub spec fn without_persons(strokes: [Stroke], max_gap: Duration) -> [Stroke] {
+  picked(strokes, scanners_picks(strokes, max_gap))
+}
+
+pub spec fn scanners_picks(strokes: [Stroke], max_gap: Duration) -> [Bool] {
+  claim result.size == strokes.size
+    and every i, pick in result { pick == not is_owned_by(:person, strokes, i, max_gap) }
+
+  range_list(0, strokes.size).map(i => not is_owned_by(:person, strokes, i, max_gap))
+}
+
+// Whether the strokes' times are in order, and none is later than `now`.
+pub spec fn runs_forward(strokes: [Stroke], now: Duration) -> Bool {
+  every i, stroke in strokes {
+    stroke.at <= now and every j in 0..i { strokes[j].at <= stroke.at }
   }
 }

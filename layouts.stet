@@ -70,3 +70,37 @@ fn level(rows: [Str; 4]) -> Level {
   typed[keys.tab] = '\t'
   typed
 }
+
+// No two keys of a layout type the same character, in either case.
+internal proof fn a_char_has_one_key(layout: Layout, key: Key, is_shifted: Bool) {
+  claim if layout.char(key, is_shifted) is some(char) and Int(char) < 128 {
+    key_for(layout, char.lower_ascii()) == key
+  } by {
+    cases layout
+  }
+}
+
+internal spec fn key_for(layout: Layout, char: Char) -> Key? {
+  if Int(char) < 128 { keys_by_char[Int(layout)][Int(char)] } else { none }
+}
+
+const keys_by_char: [[Key?; 128]; 5] = [
+  keys_of(:us),
+  keys_of(:german),
+  keys_of(:french),
+  keys_of(:czech),
+  keys_of(:dvorak),
+]
+
+fn keys_of(layout: Layout) -> [Key?; 128] {
+  var found: [Key?; 128] = [none; 128]
+  for level in chars[Int(layout)] {
+    for key, typed in level {
+      char = typed else continue
+      code = Int(char.lower_ascii())
+      if code < 128 { found[code] = u8(key) }
+    }
+  }
+
+  found
+}

@@ -155,7 +155,7 @@ proof fn layouts_agree_on_digits(strokes: [Stroke], a: Layout, b: Layout) {
   if strokes.size > 0 { layouts_agree_on_digits(strokes[..strokes.size - 1], a, b) }
 }
 
-spec fn is_down(strokes: [Stroke], key: Key) -> Bool {
+pub spec fn is_down(strokes: [Stroke], key: Key) -> Bool {
   last = strokes.last() else return false
   if last.key() == key { last.is_press() } else { is_down(strokes[..strokes.size - 1], key) }
 }
