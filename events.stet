@@ -11,7 +11,8 @@ pub data Scan { number: Number, layout: Layout, enter: Stroke }
 
 // Each stroke comes out as exactly one event. The key that ends a tag is its `scan` event. The
 // scan's other strokes are `swallowed`, which includes an extra Enter straight after it, but not a
-// Shift that's still down at its end. Only `typed` strokes are for the application.
+// person's press or a Shift that's still down at its end. Only `typed` strokes are for the
+// application.
 pub type Event = typed(Stroke) | swallowed(Stroke) | scan(Scan)
 
 pub fn Event.stroke(self) -> Stroke {
@@ -109,6 +110,25 @@ pub spec fn types_with_true_shifts(sent: [Event]) -> Bool {
     and if last is :typed(stroke) and stroke.is_press() and not stroke.is_shift() {
       has_true_shifts(before)
     }
+}
+
+// The same, except that a key which is typed during a scan doesn't find the scanner's Shift.
+pub spec fn misses_only_scanners_shifts(sent: [Event]) -> Bool {
+  last = sent.last() else return true
+  before = sent[..sent.size - 1]
+  misses_only_scanners_shifts(before)
+    and if last is :typed(stroke) and stroke.is_press() and not stroke.is_shift() {
+      (agrees_on(before, left_shift) or is_down_in_open_scan(before, left_shift))
+        and (agrees_on(before, right_shift) or is_down_in_open_scan(before, right_shift))
+    }
+}
+
+// Whether the key's last stroke was a swallowed press, of a scan whose ending is still to come.
+pub spec fn is_down_in_open_scan(sent: [Event], key: Key) -> Bool {
+  last = sent.last() else return false
+  if last is :scan(_) { return false }
+  if last.stroke().key() != key { return is_down_in_open_scan(sent[..sent.size - 1], key) }
+  last is :swallowed(stroke) and stroke.is_press()
 }
 
 pub spec fn has_true_shifts(sent: [Event]) -> Bool {

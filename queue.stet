@@ -2,7 +2,8 @@
 
 import ./bursts { is_ending }
 import ./events {
-  Event, Keyboard, Scan, agrees_on, has_true_shifts, scan_end_in, types_with_true_shifts,
+  Event, Keyboard, Scan, agrees_on, has_true_shifts, is_down_in_open_scan,
+  misses_only_scanners_shifts, scan_end_in, types_with_true_shifts,
 }
 import ./keys { Stroke, left_shift, right_shift }
 import ./layouts { Layout }
@@ -80,7 +81,9 @@ fn Queue.send(edit self, count: Size, share: Share) {
 
   spec start = old @event_count
   spec held = (old @held())[..count]
-  spec had_true_shifts = types_with_true_shifts(old @sent()) and has_true_shifts(old @sent())
+  spec had_true_shifts = misses_only_scanners_shifts(old @sent()) and has_true_shifts(old @sent())
+  spec hides_no_shift =
+    had_true_shifts and types_with_true_shifts(old @sent()) and share is not :taps(_)
 
   claim @held() == (old @held())[count..] and @event_count == start + count
   claim every i in 0..start { @outbox[i] == (old @outbox)[i] }
@@ -89,18 +92,22 @@ fn Queue.send(edit self, count: Size, share: Share) {
   }
 
   claim @keyboard.sent == old @keyboard.sent + @outbox[start..@event_count]
-  claim if had_true_shifts and share is not :taps(_) {
-    types_with_true_shifts(@sent()) and has_true_shifts(@sent())
+  claim if had_true_shifts {
+    misses_only_scanners_shifts(@sent()) and has_true_shifts(@sent())
   }
 
+  claim if hides_no_shift { types_with_true_shifts(@sent()) }
   claim scan_end_in(@sent()) == scan_end_after(scan_end_in(old @sent()), held)
 
   for i in 0..count {
     // Only a scan hides a Shift, and only until a later stroke of that key.
-    invariant if had_true_shifts and share is not :taps(_) { types_with_true_shifts(@sent()) }
+    invariant if had_true_shifts { misses_only_scanners_shifts(@sent()) }
+    invariant if hides_no_shift { types_with_true_shifts(@sent()) }
     invariant every shift in [left_shift, right_shift] {
       if had_true_shifts and not agrees_on(@sent(), shift) {
-        share is not :nothing and any j in i..count { held[j].key() == shift }
+        share is not :nothing
+          and is_down_in_open_scan(@sent(), shift)
+          and any j in i..count { held[j].key() == shift }
       }
     }
 

@@ -156,6 +156,19 @@ spec fn last_tap_in(strokes: [Stroke], max_gap: Duration) -> Duration? {
   max(at, last_tap_in(before, max_gap) else at)
 }
 
+// Once a press has an owner, no later stroke changes that.
+pub proof fn an_owner_is_final(press: Stroke, later: [Stroke], more: [Stroke], max_gap: Duration) {
+  claim owner_of(press, later + more, max_gap) == match owner_of(press, later, max_gap) {
+    :undecided => owner_of(press, more, max_gap)
+    else => owner_of(press, later, max_gap)
+  }
+
+  if later.size > 0 {
+    an_owner_is_final(press, later[1..], more, max_gap)
+    prove (later + more)[1..] == later[1..] + more
+  }
+}
+
 proof fn taps_are_remembered(before: [Stroke], later: [Stroke], at: Duration, max_gap: Duration) {
   claim has_tap_before(before + later, before.size, at, max_gap)
     == ((last_tap_in(before, max_gap) is some(tap) and at < tap + max_gap) or any key: Key {
