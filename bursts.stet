@@ -15,6 +15,10 @@ pub spec fn goes_on(burst: [Stroke], at: Duration, max_gap: Duration) -> Bool {
 
 pub spec fn has_ended(burst: [Stroke]) -> Bool { burst.last() is some(last) and is_ending(last) }
 
+pub spec fn ends_only_once(burst: [Stroke]) -> Bool {
+  every i in 0..burst.size - 1 { not is_ending(burst[i]) }
+}
+
 // Whether the stroke presses Enter or Tab.
 pub spec fn is_ending(stroke: Stroke) -> Bool { stroke.byte is 0x41 | 0x44 }
 

@@ -9,12 +9,12 @@
 
 part proofs/guesses
 
-import ./bursts { is_ending, last_press_in }
+import ./bursts { ends_only_once, is_ending, last_press_in }
 import ./keys { Key, Stroke, left_shift, right_shift }
 import ./layouts { Layout, a_char_has_one_key, key_for }
 import ./reading { Reading, a_misfit_is_final, fits, is_down, text_of }
-import ./taps { ends_burst, is_owned_by, owner, owner_of }
-import ./wedge { Settings, first_fit, is_fast }
+import ./taps { ends_burst, is_owned_by, is_tap, more_strokes_keep_a_tap, owner, owner_of }
+import ./wedge { Settings, could_be_scan, first_fit, is_fast }
 
 // The pivot's position, and whether each Shift that's still down is taken for a tap.
 type Guess { pivot: Size, takes_left_shift: Bool, takes_right_shift: Bool }
@@ -42,8 +42,8 @@ pub fn deadline_of_taps(strokes: [Stroke], now: Duration, settings: Settings) ->
 
     if now >= stroke.at + settings.max_gap { break }
     if not stroke.is_press() { continue }
-    is_tap = owner(stroke, strokes[pivot + 1..], settings.max_gap) is :scanner
-    if not (is_tap and has_later_tap) and fits_with_pivot(strokes, pivot, settings) {
+    is_a_tap = owner(stroke, strokes[pivot + 1..], settings.max_gap) is :scanner
+    if not (is_a_tap and has_later_tap) and fits_with_pivot(strokes, pivot, settings) {
       prove is_good_pivot(strokes, pivot, settings)
       prove every at: Duration {
         if runs_forward(strokes, at) {
@@ -58,7 +58,7 @@ pub fn deadline_of_taps(strokes: [Stroke], now: Duration, settings: Settings) ->
       return min(first.at + settings.max_hold, stroke.at + settings.max_gap)
     }
 
-    has_later_tap = has_later_tap or is_tap
+    has_later_tap = has_later_tap or is_a_tap
   }
 
   none

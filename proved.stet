@@ -41,7 +41,7 @@ pub fn feed_clean_scan(
     invariant if i == 0 {
       not goes_on(filter.burst, strokes[0].at, filter.settings.max_gap)
     } else {
-      filter.held() == strokes[..i]
+      filter.held() == strokes[..i] and filter.burst == strokes[..i]
     }
 
     proof each_start_could_be_scan(strokes, i + 1, filter.settings, layout, number)
@@ -49,6 +49,7 @@ pub fn feed_clean_scan(
     _ = filter.feed(strokes[i])
     for now in times {
       invariant filter.settings == old filter.settings and filter.held() == strokes[..i + 1]
+      invariant filter.burst == strokes[..i + 1]
 
       _ = filter.advance(now)
     }
@@ -57,6 +58,7 @@ pub fn feed_clean_scan(
   proof each_start_could_be_scan(strokes, strokes.size, filter.settings, layout, number)
   prove strokes == strokes[..strokes.size - 1] + [strokes[strokes.size - 1]]
   events = copy filter.feed(strokes[strokes.size - 1])
+  prove filter.burst == strokes
   proof {
     if events.last() is some(:scan(scan)) {
       layouts_agree_on_the_number(

@@ -150,3 +150,14 @@ spec fn scan_end_after(end: Duration?, strokes: [Stroke]) -> Duration? {
 
 // Every event so far, including those of earlier calls.
 pub spec fn Queue.sent(self) -> [Event] { @keyboard.sent }
+
+// Whether all that has happened since `before` is that its oldest held strokes became events.
+pub spec fn Queue.continues(self, before: Queue) -> Bool {
+  first = before.events().size
+  count = @events().size - first
+  0 <= count <= before.held().size
+    and @events()[..first] == before.events()
+    and (every i in first..@events().size { @events()[i].stroke() == before.held()[i - first] })
+    and @held() == before.held()[count..]
+    and @sent() == before.sent() + @events()[first..]
+}

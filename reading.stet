@@ -1,5 +1,6 @@
 // Reads a burst of keystrokes as a tag, and finds a layout on which it is one.
 
+import ./bursts { has_ended }
 import ./keys { Key, Stroke, left_shift, right_shift }
 import ./layouts { Layout }
 import ./tags { Format, Progress }
@@ -126,6 +127,22 @@ pub proof fn a_misfit_is_final(strokes: [Stroke], size: Int, format: Format, lay
   if size < strokes.size {
     a_misfit_is_final(strokes[..strokes.size - 1], size, format, layout)
   }
+}
+
+// A reading that has fitted as far as Enter or Tab is a whole tag.
+pub proof fn an_ending_completes(
+  reading: Reading,
+  strokes: [Stroke],
+  format: Format,
+  layout: Layout,
+) {
+  require has_ended(strokes), reading.has_read(strokes, format, layout)
+
+  claim reading.progress.is_complete
+    and format.is_tag(text_of(strokes, layout), reading.progress.number)
+
+  text = text_of(strokes, layout)
+  prove text.size > 0 and text[text.size - 1] is '\n' | '\t'
 }
 
 // Trying another layout can't turn one ski's tag into another's.

@@ -157,7 +157,7 @@ spec fn last_tap_in(strokes: [Stroke], max_gap: Duration) -> Duration? {
 }
 
 // Once a press has an owner, no later stroke changes that.
-pub proof fn an_owner_is_final(press: Stroke, later: [Stroke], more: [Stroke], max_gap: Duration) {
+proof fn an_owner_is_final(press: Stroke, later: [Stroke], more: [Stroke], max_gap: Duration) {
   claim owner_of(press, later + more, max_gap) == match owner_of(press, later, max_gap) {
     :undecided => owner_of(press, more, max_gap)
     else => owner_of(press, later, max_gap)
@@ -167,6 +167,45 @@ pub proof fn an_owner_is_final(press: Stroke, later: [Stroke], more: [Stroke], m
     an_owner_is_final(press, later[1..], more, max_gap)
     prove (later + more)[1..] == later[1..] + more
   }
+}
+
+// One more stroke can only decide a press that was undecided, and makes it a tap only in time.
+pub proof fn more_strokes_keep_a_tap(strokes: [Stroke], next: Stroke, max_gap: Duration) {
+  spec longer = strokes + [next]
+
+  claim every i, stroke in strokes {
+    if is_owned_by(:undecided, strokes, i, max_gap) {
+      if is_tap(longer, i, max_gap) {
+        not next.is_press() and (stroke.is_shift() or next.at < stroke.at + max_gap)
+      }
+    } else {
+      is_tap(longer, i, max_gap) == is_tap(strokes, i, max_gap)
+        and is_owned_by(:person, longer, i, max_gap) == is_owned_by(:person, strokes, i, max_gap)
+        and not is_owned_by(:undecided, longer, i, max_gap)
+    }
+  }
+
+  prove every i, stroke in strokes {
+    owner_of(stroke, longer[i + 1..], max_gap)
+      == match owner_of(stroke, strokes[i + 1..], max_gap) {
+        :undecided => owner_of(stroke, [next], max_gap)
+        else => owner_of(stroke, strokes[i + 1..], max_gap)
+      }
+  } by {
+    an_owner_is_final(stroke, strokes[i + 1..], [next], max_gap)
+    prove longer[i + 1..] == strokes[i + 1..] + [next]
+  }
+}
+
+pub proof fn an_ending_adds_no_tap(strokes: [Stroke], max_gap: Duration) {
+  require strokes.last() is some(last) and is_ending(last)
+
+  claim every i in 0..strokes.size - 1 {
+    is_tap(strokes, i, max_gap) == is_tap(strokes[..strokes.size - 1], i, max_gap)
+  }
+
+  more_strokes_keep_a_tap(strokes[..strokes.size - 1], strokes[strokes.size - 1], max_gap)
+  prove strokes == strokes[..strokes.size - 1] + [strokes[strokes.size - 1]]
 }
 
 proof fn taps_are_remembered(before: [Stroke], later: [Stroke], at: Duration, max_gap: Duration) {

@@ -16,18 +16,22 @@ pub module
 // No bytes or times can crash the filter. This also covers the modules that it imports.
 must not panic
 
-import ./bursts { burst_with, has_ended, is_ending, last_press_in }
+import ./bursts { burst_with, ends_only_once, goes_on, has_ended, is_ending, last_press_in }
 import ./events {
-  has_true_shifts, scan_end_in, swallows_all_scanners_releases, swallows_only_scanners_releases,
-  types_with_true_shifts,
+  has_true_shifts, misses_only_scanners_shifts, scan_end_in, swallows_all_scanners_releases,
+  swallows_only_scanners_releases, types_with_true_shifts,
 }
-import ./guesses { deadline_of_taps, read_taps }
+import ./guesses { a_lone_start_is_a_burst, a_start_is_recent, could_start_scan_until }
 import ./keys
 import ./layouts
 import ./queue { Queue }
-import ./reading { Reading, fits, fits_none, text_of }
+import ./reading { Reading, a_misfit_is_final, fits, fits_none, text_of }
 import ./tags
 import ./taps { PassedOn, ends_burst }
+import ./typing {
+  could_be_typed_over, is_typed_over_scan, it_could_before, may_start_at, has_no_tap, sift,
+  skip_typing, the_last_press_is_kept,
+}
 
 pub type Stroke = keys.Stroke
 pub type Layout = layouts.Layout
@@ -73,20 +77,35 @@ pub type Filter {
   claim swallows_all_scanners_releases(@queue.sent())
 
   // The filter never changes which character a typed key makes, by hiding a Shift or adding one.
-  claim types_with_true_shifts(@queue.sent()) and has_true_shifts(@queue.sent())
+  // With typing, the one exception is the scanner's own Shift.
+  claim misses_only_scanners_shifts(@queue.sent()) and has_true_shifts(@queue.sent())
+  claim if not @settings.allow_typing { types_with_true_shifts(@queue.sent()) }
 
   claim @last_press == if has_ended(@burst) { none } else { last_press_in(@burst) }
-  claim @scan_end == @open_scan_end()
+  claim ends_only_once(@burst)
+  claim @open_scan_end() == if @last_press is none { @scan_end } else { none }
+
+  claim @passed.max_gap == @settings.max_gap
+  claim if @last_press is none { @held().is_empty() } else { @burst == @passed.strokes + @held() }
+  claim if @held().first() is some(first) {
+    first.is_press() and @last_press == last_press_in(@held())
+  }
 
   // What's held is a whole burst, is fast, and is the start of a tag.
   claim if not @held().is_empty() and @reason is :burst(reading) {
     @held() == @burst
       and is_fast(@held(), @settings)
-      and @last_press == last_press_in(@held())
       and reading.choice < @settings.layouts.size
       and reading.has_read(@held(), @settings.format, @settings.layouts[reading.choice])
       and not reading.progress.is_complete
       and fits_none(@held(), @settings.format, @settings.layouts[..reading.choice])
+  }
+
+  // Or else it could start a scan without a person's presses, until just the deadline.
+  claim if not @held().is_empty() and @reason is :taps(deadline) {
+    not @holds_whole_burst()
+      and may_start_at(@burst, @held_from(), @settings)
+      and could_start_scan_until(@held(), deadline, @settings)
   }
 
 pub fn Filter.new(take settings: Settings = Settings {}) -> Filter {
@@ -133,9 +152,13 @@ pub fn Filter.deadline(self) -> Duration? {
   }
 
   // It's the moment at which the burst gets too slow to be a scan, and no earlier.
-  claim if result is some(deadline) and @reason is :burst(_) {
-    last_press_in(@held()) is some(last)
-      and deadline == min(@held()[0].at + @settings.max_hold, last + @settings.max_gap)
+  claim if result is some(deadline) {
+    if @holds_whole_burst() {
+      last_press_in(@held()) is some(last)
+        and deadline == min(@held()[0].at + @settings.max_hold, last + @settings.max_gap)
+    } else {
+      @settings.allow_typing and could_start_scan_until(@held(), deadline, @settings)
+    }
   }
 
   first = try @held().first()
@@ -156,28 +179,28 @@ fn Filter.on_stroke(edit self, stroke: Stroke) {
   // No stroke is lost, doubled or moved.
   claim comes_out_in_order(strokes, @queue.events(), @held())
 
-  // A press is kept from the application only by a scan, and a scan takes all of its presses, apart
-  // from a Shift that's still down at its end. It also takes an Enter that comes straight after it.
-  claim if (old self).is_scans_extra_enter(stroke) {
-    @queue.events() == [:swallowed(stroke)] and @held().is_empty()
+  // A press is kept from the application only by a scan, or as the Enter that comes straight after.
+  claim if @has_scanned() {
+    @held().is_empty()
+  } else if (old self).is_scans_extra_enter(stroke) {
+    @queue.events().last() == :swallowed(stroke)
+      and types_every_press(@queue.events()[..@queue.events().size - 1])
+      and @held().is_empty()
   } else {
-    types_every_press(@queue.events()) or (is_one_scan(@queue.events()) and @held().is_empty())
+    types_every_press(@queue.events())
   }
 
-  // A scan is fast, and its strokes type a valid tag with the number that it reports.
-  claim if @queue.events().last() is some(:scan(scan)) {
-    is_fast(strokes, @settings)
-      and @settings.layouts.has(scan.layout)
-      and @settings.format.is_tag(text_of(strokes, scan.layout), scan.number)
-  }
-
-  // A scan is a whole burst, and never the tail of a longer one.
+  // A scan is a whole burst, and never the tail of a longer one. Only if that's no scan, and with
+  // typing, may it be a whole burst of taps.
   claim @burst == burst_with(old @burst, stroke, @settings.max_gap)
-  claim if @queue.events().last() is some(:scan(_)) { strokes == @burst }
-
-  // A scan reports the first layout on which it's a tag.
-  claim if @queue.events().last() is some(:scan(scan)) {
-    first_fit(strokes, @settings) == scan.layout
+  claim if @has_scanned() {
+    if strokes == @burst and could_be_scan(@burst, @settings) {
+      is_whole_scan(@queue.events(), @burst, @settings)
+    } else {
+      any start in 0..@burst.size {
+        is_typed_over_scan(@queue.events(), @burst, start, @settings)
+      }
+    }
   }
 
   // A burst that has been held so far stays held for as long as it could be a tag, and is a scan
@@ -186,8 +209,25 @@ fn Filter.on_stroke(edit self, stroke: Stroke) {
     if is_ending(stroke) { is_one_scan(@queue.events()) } else { @held() == @burst }
   }
 
+  // The same goes for any of it that could be a scan without a person's presses.
+  claim every start in max(@burst.size - strokes.size, 0)..@burst.size {
+    if could_be_typed_over(@burst, start, stroke.at, @settings) {
+      if is_ending(stroke) { @has_scanned() } else { @held_from() <= start }
+    }
+  }
+
   // Nothing else is held.
-  claim @held().is_empty() or (could_be_scan(@held(), @settings) and not is_ending(stroke))
+  claim @held().is_empty() or (@holds_a_start(stroke.at) and not is_ending(stroke))
+
+  // A scan is open to its extra Enter until the burst after it ends.
+  claim @scan_end
+    == if @has_scanned() {
+      stroke.at
+    } else if is_ending(stroke) {
+      none
+    } else {
+      (old self).scan_end_at(stroke.at)
+    }
 
   // An Enter or a Tab that isn't part of a scan is passed on at once.
   claim if is_ending(stroke) and not (old self).is_scans_extra_enter(stroke) {
@@ -203,12 +243,24 @@ fn Filter.on_stroke(edit self, stroke: Stroke) {
 
   @queue.forget_events()
   is_in_burst = @is_in_burst(stroke.at)
+  proof {
+    a_due_start_is_over(self, stroke.at)
+    if is_in_burst {
+      steps_back(@burst, stroke, @settings)
+    } else {
+      a_lone_start_is_a_burst(stroke, @settings)
+    }
+  }
+
   if not is_in_burst {
     @pass_on_all()
   } else if @is_due(stroke.at) or @queue.is_full() {
     @pass_on_oldest(stroke.at)
   }
 
+  prove comes_out_in_order(old @held(), @queue.events(), @held())
+    and types_every_press(@queue.events())
+  prove @held().size < 128 and @holds_nothing_overdue(stroke.at)
   @burst = proof_only(burst_with(@burst, stroke, @settings.max_gap))
   starts_burst = stroke.is_press() and not is_in_burst
   if starts_burst {
@@ -217,7 +269,10 @@ fn Filter.on_stroke(edit self, stroke: Stroke) {
   }
 
   if not is_in_burst and @last_press.take() is not none { @scan_end = none }
-  is_enter_after_scan = stroke.byte == keys.enter and @is_just_after_scan(stroke.at)
+  is_enter_after_scan = stroke.byte == keys.enter
+    and (starts_burst or @settings.allow_typing)
+    and @scan_end is some(end)
+    and 0s <= stroke.at - end < @settings.max_gap
   if ends_burst(stroke) {
     @last_press = none
     @scan_end = none
@@ -227,7 +282,11 @@ fn Filter.on_stroke(edit self, stroke: Stroke) {
 
   // Once some of a burst has been passed on, it can't be a scan as a whole.
   could_be_tag = starts_burst or not @queue.held().is_empty()
+  spec before = @queue.held()
   @queue.hold(stroke)
+  prove @queue.held() == before + [stroke]
+  prove comes_out_in_order(strokes, @queue.events(), @queue.held())
+  prove if is_in_burst or starts_burst { @burst == @passed.strokes + @queue.held() }
   if could_be_tag
       and @reason is :burst(reading)
       and reading.extended(@queue.held(), @settings.format, @settings.layouts) is some(next) {
@@ -241,21 +300,17 @@ fn Filter.on_stroke(edit self, stroke: Stroke) {
   }
 
   // A stroke that's on its own has been judged already, which saves ordinary typing a second look.
+  prove not (@queue.held() == @burst and could_be_scan(@burst, @settings))
+  prove if @burst == [stroke] or @burst == strokes { not could_be_scan(@burst, @settings) }
   from = if is_in_burst { 0 } else { 1 }
-  (count, deadline) = skip_typing(edit @passed, @queue.held(), from, stroke.at, @settings)
-  if deadline is some(until) {
-    @queue.pass_on(count)
-    @reason = :taps(until)
-    if ends_burst(stroke) and read_taps(@queue.held(), @settings) is some(tag) {
-      @queue.swallow(tag.progress.number, @settings.layouts[tag.choice], :taps(@settings.max_gap))
-      @scan_end = stroke.at
-    }
-  } else if is_enter_after_scan
-      and (starts_burst or (@settings.allow_typing and not @passed.has_tap())) {
-    @queue.pass_on(count - 1)
-    @queue.add_to_last_scan()
-  } else {
-    @queue.pass_on(count)
+  match sift(edit @queue, edit @passed, from, is_enter_after_scan, @settings) {
+    :held(deadline) => @reason = :taps(deadline)
+    :scanned => @scan_end = stroke.at
+    :sent => {}
+  }
+
+  proof {
+    if not @queue.held().is_empty() { the_last_press_is_kept(@burst, @passed.strokes.size) }
   }
 }
 
@@ -263,20 +318,28 @@ fn Filter.on_clock(edit self, now: Duration) {
   claim comes_out_in_order(old @held(), @queue.events(), @held())
   claim types_every_press(@queue.events())
   claim @queue.sent() == old @queue.sent() + @queue.events()
-  claim @burst == old @burst and @settings == old @settings
+  claim @burst == old @burst and @settings == old @settings and @scan_end == old @scan_end
   claim @holds_nothing_overdue(now)
 
-  // The clock releases everything at the deadline, and nothing before it.
+  // The clock releases nothing before the deadline. From then on it releases the oldest stroke, and
+  // all up to one that could still start a scan.
   claim if (old self).deadline() is some(deadline) and now < deadline {
     @held() == old @held()
   } else {
     @held().is_empty()
+      or (@held().size < old @held().size
+        and could_be_typed_over(@burst, @held_from(), now, @settings))
+  }
+
+  claim every start in (old self).held_from()..@held_from() {
+    not could_be_typed_over(@burst, start, now, @settings)
   }
 
   claim never allocates
   claim terminates
 
   @queue.forget_events()
+  proof a_due_start_is_over(self, now)
   if @is_due(now) { @pass_on_oldest(now) }
 }
 
@@ -284,7 +347,7 @@ fn Filter.on_flush(edit self) {
   claim comes_out_in_order(old @held(), @queue.events(), @held()) and @held().is_empty()
   claim types_every_press(@queue.events())
   claim @queue.sent() == old @queue.sent() + @queue.events()
-  claim @burst == old @burst and @settings == old @settings
+  claim @burst == old @burst and @settings == old @settings and @scan_end == old @scan_end
   claim never allocates
   claim terminates
 
@@ -293,40 +356,38 @@ fn Filter.on_flush(edit self) {
 }
 
 fn Filter.pass_on_all(edit self) {
+  proved require @queue.events().is_empty()
+
+  claim @has_passed_on(old self) and @held().is_empty()
+
   if @queue.held().is_empty() { return }
-  for stroke in @queue.held() { @passed.add(stroke) }
+  for i, stroke in @queue.held() {
+    invariant @passed.strokes == old @passed.strokes + @held()[..i]
+    invariant @passed.max_gap == @settings.max_gap
+
+    @passed.add(stroke)
+  }
+
   @queue.pass_on(@queue.held().size)
 }
 
 // Passes on the oldest stroke, and those after it up to one that could still start a scan.
 fn Filter.pass_on_oldest(edit self, now: Duration) {
-  (count, deadline) = skip_typing(edit @passed, @queue.held(), 1, now, @settings)
-  @queue.pass_on(count)
-  if deadline is some(until) { @reason = :taps(until) }
-}
+  proved require @queue.events().is_empty() and not @held().is_empty()
 
-// Finds the first held stroke, at `from` or later, that could start a scan once a person's presses
-// are left out. Returns how many come before it, which it adds to `passed`, and its deadline.
-fn skip_typing(
-  edit passed: PassedOn,
-  held: [Stroke],
-  from: Size,
-  now: Duration,
-  settings: Settings,
-) -> (Size, Duration?) {
-  for start, stroke in held {
-    if settings.allow_typing
-        and start >= from
-        and stroke.is_press()
-        and not passed.has_tap_near(stroke.at, held[start..])
-        and deadline_of_taps(held[start..], now, settings) is some(deadline) {
-      return (start, deadline)
-    }
-
-    passed.add(stroke)
+  claim @has_passed_on(old self) and @held().size < old @held().size
+  claim @held().is_empty()
+    or (@reason is :taps(deadline)
+      and now < deadline
+      and could_be_typed_over(@burst, @held_from(), now, @settings))
+  claim every start in (old self).held_from() + 1..@held_from() {
+    not could_be_typed_over(@burst, start, now, @settings)
   }
 
-  (held.size, none)
+  (count, deadline) = skip_typing(edit @passed, @queue.held(), 1, now, @settings)
+  proof the_last_press_is_kept(@queue.held(), count)
+  @queue.pass_on(count)
+  if deadline is some(until) { @reason = :taps(until) }
 }
 
 fn Filter.is_due(self, now: Duration) -> Bool { @deadline() is some(deadline) and now >= deadline }
@@ -334,10 +395,6 @@ fn Filter.is_due(self, now: Duration) -> Bool { @deadline() is some(deadline) an
 // A time before the last press means that the clock was set back, so the pause can't be measured.
 fn Filter.is_in_burst(self, at: Duration) -> Bool {
   @last_press is some(last) and last <= at < last + @settings.max_gap
-}
-
-fn Filter.is_just_after_scan(self, at: Duration) -> Bool {
-  @scan_end is some(end) and 0s <= at - end < @settings.max_gap
 }
 
 // The claims are written in terms of these definitions, which are never compiled.
@@ -351,12 +408,24 @@ internal spec fn comes_out_in_order(strokes: [Stroke], out: [Event], held: [Stro
 }
 
 // A release may go either way, since it follows its press.
-spec fn types_every_press(out: [Event]) -> Bool {
+internal spec fn types_every_press(out: [Event]) -> Bool {
   every event in out {
     event is :typed(_) or (event is :swallowed(stroke) and not stroke.is_press())
   }
 }
 
+// Whether the events are a scan of the whole burst, which is fast and types a valid tag with the
+// number that's reported, on the first layout that fits.
+internal spec fn is_whole_scan(out: [Event], burst: [Stroke], settings: Settings) -> Bool {
+  is_one_scan(out)
+    and out.last() is some(:scan(scan))
+    and is_fast(burst, settings)
+    and settings.layouts.has(scan.layout)
+    and first_fit(burst, settings) == scan.layout
+    and settings.format.is_tag(text_of(burst, scan.layout), scan.number)
+}
+
+// A scan takes all of its presses, apart from a Shift that's still down at its end.
 internal spec fn is_one_scan(out: [Event]) -> Bool {
   out.last() is some(:scan(_)) and every i, event in out[..out.size - 1] {
     event is :swallowed(_)
@@ -371,11 +440,46 @@ spec fn is_last_of_a_shift(out: [Event], at: Int) -> Bool {
   stroke.is_shift() and every i in at + 1..out.size { out[i].stroke().key() != stroke.key() }
 }
 
-// Whether the stroke presses Enter, and the press before it ended a scan less than a gap ago.
+// Whether the stroke presses Enter less than a gap after a scan, and no press has come between
+// them. With typing, a person's presses may have, if they don't make a scan of their own with it.
 spec fn Filter.is_scans_extra_enter(self, stroke: Stroke) -> Bool {
+  burst = burst_with(@burst, stroke, @settings.max_gap)
   stroke.byte == 0x41
-    and @open_scan_end() is some(end)
+    and @scan_end_at(stroke.at) is some(end)
     and 0s <= stroke.at - end < @settings.max_gap
+    and (burst.size == 1 or @settings.allow_typing)
+    and has_no_tap(burst, @settings.max_gap)
+    and not (burst == @held() + [stroke] and could_be_scan(burst, @settings))
+}
+
+// When the scan ended that came just before a stroke at this time, or just before its burst.
+internal spec fn Filter.scan_end_at(self, at: Duration) -> Duration? {
+  if goes_on(@burst, at, @settings.max_gap) { @scan_end } else { @open_scan_end() }
+}
+
+internal spec fn Filter.has_scanned(self) -> Bool { @queue.events().last() is some(:scan(_)) }
+
+// Where the held strokes begin in the burst.
+internal spec fn Filter.held_from(self) -> Int { @burst.size - @held().size }
+
+spec fn Filter.holds_whole_burst(self) -> Bool {
+  @held() == @burst and could_be_scan(@burst, @settings)
+}
+
+// Whether the oldest held stroke could still be a scan's.
+spec fn Filter.holds_a_start(self, now: Duration) -> Bool {
+  @holds_whole_burst() or could_be_typed_over(@burst, @held_from(), now, @settings)
+}
+
+// Whether all that has happened since `before` is that some of its held strokes were passed on.
+spec fn Filter.has_passed_on(self, before: Filter) -> Bool {
+  comes_out_in_order(before.held(), @queue.events(), @held())
+    and types_every_press(@queue.events())
+    and @queue.sent() == before.queue.sent() + @queue.events()
+    and @settings == before.settings
+    and @burst == before.burst
+    and @last_press == before.last_press
+    and @scan_end == before.scan_end
 }
 
 // If the last press that was fed ended a scan, returns when. What's held starts with a later press.
@@ -415,4 +519,36 @@ internal spec fn is_fast(strokes: [Stroke], settings: Settings) -> Bool {
     and last.at - strokes[0].at < settings.max_hold
     and last_press_in(before) is some(at)
     and 0s <= last.at - at < settings.max_gap
+}
+
+// If one more stroke leaves a scan possible, it was possible just before.
+proof fn steps_back(burst: [Stroke], stroke: Stroke, settings: Settings) {
+  require burst.size > 0
+
+  claim if could_be_scan(burst + [stroke], settings) { could_be_scan(burst, settings) }
+  claim every start in 0..burst.size {
+    if could_be_typed_over(burst + [stroke], start, stroke.at, settings) {
+      burst.size - start < 128 and could_be_typed_over(burst, start, stroke.at, settings)
+    }
+  } by {
+    it_could_before(burst, stroke, start, stroke.at, settings)
+  }
+
+  prove (burst + [stroke])[..burst.size] == burst
+  prove every layout in settings.layouts {
+    if fits(burst + [stroke], settings.format, layout) { fits(burst, settings.format, layout) }
+  } by {
+    a_misfit_is_final(burst + [stroke], burst.size, settings.format, layout)
+  }
+}
+
+proof fn a_due_start_is_over(filter: Filter, now: Duration) {
+  claim if filter.is_due(now) {
+    not could_be_typed_over(filter.burst, filter.held_from(), now, filter.settings)
+  }
+
+  if not filter.held().is_empty() {
+    prove filter.burst[filter.held_from()..] == filter.held()
+    a_start_is_recent(filter.held(), now, filter.settings)
+  }
 }

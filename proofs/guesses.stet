@@ -639,3 +639,123 @@ pub proof fn last_press_is_latest(strokes: [Stroke], at: Int, now: Duration) {
     last_press_is_latest(strokes[..strokes.size - 1], at, now)
   }
 }
+
+// What callers need to know of a start.
+
+pub proof fn a_lone_start_is_a_burst(stroke: Stroke, settings: Settings) {
+  claim if could_start_scan([stroke], stroke.at, settings) { could_be_scan([stroke], settings) }
+
+  prove every picks: [Bool] {
+    if picks.first() == true { picked([stroke], picks) == [stroke] }
+  }
+}
+
+pub proof fn a_start_is_recent(strokes: [Stroke], now: Duration, settings: Settings) {
+  claim if could_start_scan(strokes, now, settings) {
+    last_press_in(strokes) is some(last) and now < last + settings.max_gap
+  }
+
+  if could_start_scan(strokes, now, settings) {
+    pivots_are_enough(strokes, now, settings)
+    prove every pivot, stroke in strokes {
+      if stroke.is_press() { last_press_in(strokes) is some(last) and stroke.at <= last }
+    } by {
+      last_press_is_latest(strokes, pivot, now)
+    }
+  }
+}
+
+pub proof fn a_start_was_one_before(
+  strokes: [Stroke],
+  next: Stroke,
+  now: Duration,
+  settings: Settings,
+) {
+  require strokes.size > 0, could_start_scan(strokes + [next], next.at, settings)
+
+  spec was_one = (if strokes[strokes.size - 1].at <= now <= next.at {
+    could_start_scan(strokes, now, settings)
+  })
+    and last_press_in(strokes) is some(last)
+    and last <= next.at < last + settings.max_gap
+
+  claim strokes[strokes.size - 1].at <= next.at
+  claim was_one
+
+  prove every i, stroke in strokes { (strokes + [next])[i] == stroke }
+  prove runs_forward(strokes, next.at)
+  prove every picks: [Bool] {
+    every layout in settings.layouts {
+      if could_be_taps(strokes + [next], picks, next.at, layout, settings) { was_one }
+    }
+  } by {
+    picks_held_before(strokes, next, picks, min(now, next.at), layout, settings)
+  }
+}
+
+proof fn picks_held_before(
+  strokes: [Stroke],
+  next: Stroke,
+  picks: [Bool],
+  now: Duration,
+  layout: Layout,
+  settings: Settings,
+) {
+  require strokes.size > 0, could_be_taps(strokes + [next], picks, next.at, layout, settings)
+  require runs_forward(strokes, next.at), now <= next.at < strokes[0].at + settings.max_hold
+
+  claim could_be_taps(strokes, picks, now, layout, settings)
+  claim last_press_in(strokes) is some(last) and last <= next.at < last + settings.max_gap
+
+  longer = strokes + [next]
+  prove longer[..strokes.size] == strokes
+    and longer[..longer.size] == longer
+    and strokes[..strokes.size] == strokes
+  prove every i, stroke in strokes { longer[i] == stroke }
+  picks_fail_for_good(longer, picks, strokes.size, longer.size, layout, settings)
+  picks_fail_for_good(strokes, picks, strokes.size, strokes.size, layout, settings)
+  more_strokes_keep_a_tap(strokes, next, settings.max_gap)
+  prove is_possible(strokes, picks, now, settings.max_gap)
+  prove last_press_in(picked(strokes, picks)) is some(last) and next.at < last + settings.max_gap
+  last_pick_is_last_press(strokes, picks, strokes.size)
+  last_press_is_latest(strokes, last_pick(strokes, picks, strokes.size), next.at)
+}
+
+proof fn same_picks(strokes: [Stroke], picks: [Bool], others: [Bool]) {
+  require every i in 0..strokes.size { picks.get(i) == others.get(i) }
+
+  claim picked(strokes, picks) == picked(strokes, others)
+
+  if strokes.size > 0 { same_picks(strokes[..strokes.size - 1], picks, others) }
+}
+
+pub proof fn an_ended_start_is_a_scan(strokes: [Stroke], now: Duration, settings: Settings) {
+  require could_start_scan(strokes, now, settings),
+    is_ending(strokes[strokes.size - 1]),
+    ends_only_once(strokes)
+
+  spec own = without_persons(strokes, settings.max_gap)
+  spec is_scan = not is_owned_by(:person, strokes, 0, settings.max_gap)
+    and is_fast(own, settings)
+    and first_fit(own, settings) is not none
+
+  claim is_scan and is_tap(strokes, 0, settings.max_gap)
+  claim own.last() == strokes[strokes.size - 1]
+
+  an_ending_decides_all(strokes, settings.max_gap)
+  a_scan_starts_with_a_press(strokes, now, settings)
+  prove every picks: [Bool] {
+    every layout in settings.layouts {
+      if could_be_taps(strokes, picks, now, layout, settings) { is_scan }
+    }
+  } by {
+    same_picks(strokes, picks, scanners_picks(strokes, settings.max_gap))
+  }
+
+  if strokes.size == 1 {
+    prove own == strokes
+    prove every layout: Layout { not fits(own, settings.format, layout) } by {
+      prove text_of(own, layout).size == 1 and text_of(own, layout)[0] is '\n' | '\t'
+    }
+  }
+}
