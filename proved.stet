@@ -1,9 +1,14 @@
 // Rules about a whole run of calls. These functions are only here to be proved, and they use the
 // filter's public calls as a driver would.
 
-import ./bursts { goes_on, has_ended }
+import ./bursts { ends_only_once, goes_on, has_ended }
+import ./guesses { a_scan_is_a_start, picked, runs_forward, scanners_picks, without_persons }
 import ./keys { Key, enter }
 import ./reading { a_misfit_is_final, layouts_agree_on_the_number, text_of }
+import ./taps { is_owned_by, is_tap }
+import ./typing {
+  a_scan_has_one_start, could_be_typed_over, is_typed_over_scan, it_could_before, may_start_at,
+}
 import ./wedge {
   Event, Filter, Format, Layout, Settings, Stroke, comes_out_in_order, could_be_scan, first_fit,
   is_fast, is_one_scan,
@@ -70,6 +75,102 @@ pub fn feed_clean_scan(
   events
 }
 
+// With typing, strokes that are a clean scan without a person's presses are always recognized too,
+// whatever keys the person pressed before or during them. The scan takes just their taps.
+pub fn feed_typed_over_scan(
+  edit filter: Filter,
+  strokes: [Stroke],
+  ticks: [List<Duration>],
+  layout: Layout,
+  number: Int,
+) -> List<Event> {
+  proved require is_clean_without_persons(strokes, filter.settings, layout, number)
+
+  spec earlier = if goes_on(old filter.burst, strokes[0].at, old filter.settings.max_gap) {
+    old filter.burst
+  } else {
+    []
+  }
+
+  spec burst = earlier + strokes
+
+  proved require may_start_at(burst, earlier.size, filter.settings)
+  proved require ticks.size == strokes.size - 1 and every i, times in ticks {
+    every now in times { now <= strokes[i + 1].at }
+  }
+
+  claim result.last() is some(:scan(_)) and filter.held().is_empty()
+  claim filter.open_scan_end() == strokes[strokes.size - 1].at
+  claim filter.settings == old filter.settings
+
+  // If the burst is a tag even with the person's presses, that's the scan instead. It can't be if
+  // they pressed any key but a Shift.
+  claim if has_persons_key(earlier, strokes, filter.settings.max_gap) {
+    not could_be_scan(burst, filter.settings)
+  }
+
+  claim if not could_be_scan(burst, filter.settings) {
+    is_typed_over_scan(result, burst, earlier.size, filter.settings)
+      and result.last() is some(:scan(scan))
+      and scan.number == number
+  }
+
+  spec settings = filter.settings
+  spec own = without_persons(strokes, settings.max_gap)
+  proof each_start_could_be_scan(own, own.size, settings, layout, number)
+  prove own[..own.size] == own and burst[earlier.size..] == strokes
+  proof a_scan_is_a_start(strokes, settings)
+  proof a_persons_key_is_too_many(earlier, strokes, settings, layout, number)
+  for i, times in ticks {
+    invariant filter.settings == settings
+    invariant if i == 0 {
+      filter.burst == old filter.burst
+    } else {
+      filter.burst == burst[..earlier.size + i] and filter.held().size >= i
+    }
+
+    spec size = earlier.size + i
+    proof each_start_could_be_typed_over(burst, earlier.size, size + 1, strokes[i].at, settings)
+    prove burst[..size + 1] == burst[..size] + [strokes[i]]
+    proof {
+      if i > 0 {
+        each_start_could_be_typed_over(burst, earlier.size, size, strokes[i].at, settings)
+      }
+    }
+
+    _ = filter.feed(strokes[i])
+    prove filter.burst == burst[..size + 1]
+    for now in times {
+      invariant filter.settings == settings
+      invariant filter.burst == burst[..size + 1] and filter.held().size > i
+
+      proof each_start_could_be_typed_over(burst, earlier.size, size + 1, now, settings)
+      _ = filter.advance(now)
+    }
+  }
+
+  spec last = strokes[strokes.size - 1]
+  proof each_start_could_be_typed_over(burst, earlier.size, burst.size - 1, last.at, settings)
+  prove burst == burst[..burst.size - 1] + [last]
+  events = copy filter.feed(strokes[strokes.size - 1])
+  prove filter.burst == burst
+  prove every start in 0..burst.size {
+    if is_typed_over_scan(events, burst, start, settings) { start == earlier.size }
+  } by {
+    if start != earlier.size {
+      a_scan_has_one_start(burst, min(start, earlier.size), max(start, earlier.size), settings)
+    }
+  }
+
+  proof {
+    if events.last() is some(:scan(scan)) and not could_be_scan(burst, settings) {
+      layouts_agree_on_the_number(own, settings.format, layout, scan.layout, number, scan.number)
+    }
+  }
+
+  events
+}
+
 // A call that presses no key.
 pub type QuietCall = release(Key, Duration) | advance(Duration) | flush
 
@@ -114,6 +215,23 @@ pub fn feed_example(ending: Key) -> (List<Event>, List<Event>) {
   (scanned, feed_extra_enter(edit filter, [:release(ending, 10ms), :flush], 12ms))
 }
 
+// The same goes for a scan that's typed over. A is pressed before it, and Space during it.
+pub fn feed_typed_over_example() -> List<Event> {
+  claim result.last() is some(:scan(scan)) and scan.number == 17
+
+  var filter = Filter.new(Settings { format: Format { prefix: "", digits: 2 }, layouts: [:us] })
+  _ = filter.feed(Stroke.press(0x20, 0s))
+  strokes: List<Stroke> = [
+    Stroke.press(0x01, 1ms),
+    Stroke.release(0x01, 2ms),
+    Stroke.press(0x40, 3ms),
+    Stroke.press(0x07, 4ms),
+    Stroke.release(0x07, 5ms),
+    Stroke.press(enter, 6ms),
+  ]
+  feed_typed_over_scan(edit filter, strokes, [[2ms], [], [], [], []], :us, 17)
+}
+
 // Whether the strokes are one quick burst, which types the tag with this number on a listed layout.
 spec fn is_clean_scan(strokes: [Stroke], settings: Settings, layout: Layout, number: Int) -> Bool {
   2 <= strokes.size <= 128
@@ -125,6 +243,96 @@ spec fn is_clean_scan(strokes: [Stroke], settings: Settings, layout: Layout, num
     })
     and settings.layouts.has(layout)
     and settings.format.is_tag(text_of(strokes, layout), number)
+}
+
+// Whether the strokes run from a tap to an ending key, in order and within the buffer and the set
+// delay, and are a clean scan once a person's presses are left out.
+spec fn is_clean_without_persons(
+  strokes: [Stroke],
+  settings: Settings,
+  layout: Layout,
+  number: Int,
+) -> Bool {
+  2 <= strokes.size <= 128
+    and is_tap(strokes, 0, settings.max_gap)
+    and has_ended(strokes)
+    and ends_only_once(strokes)
+    and runs_forward(strokes, strokes[strokes.size - 1].at)
+    and strokes[strokes.size - 1].at < strokes[0].at + settings.max_hold
+    and is_clean_scan(without_persons(strokes, settings.max_gap), settings, layout, number)
+}
+
+// Whether a key other than a Shift was pressed earlier in the burst, or by a person in the strokes.
+spec fn has_persons_key(earlier: [Stroke], strokes: [Stroke], max_gap: Duration) -> Bool {
+  earlier.any(stroke => is_char(stroke)) or any i, stroke in strokes {
+    is_char(stroke) and is_owned_by(:person, strokes, i, max_gap)
+  }
+}
+
+spec fn is_char(stroke: Stroke) -> Bool { stroke.is_press() and not stroke.is_shift() }
+
+proof fn a_persons_key_is_too_many(
+  earlier: [Stroke],
+  strokes: [Stroke],
+  settings: Settings,
+  layout: Layout,
+  number: Int,
+) {
+  spec own = without_persons(strokes, settings.max_gap)
+
+  require settings.format.is_tag(text_of(own, layout), number)
+
+  claim if has_persons_key(earlier, strokes, settings.max_gap) {
+    not could_be_scan(earlier + strokes, settings)
+  }
+
+  each_press_is_a_char(own, layout)
+  picks_only_shorten(strokes, scanners_picks(strokes, settings.max_gap))
+  if first_fit(earlier + strokes, settings) is some(other) {
+    each_press_is_a_char(earlier + strokes, other)
+  }
+}
+
+proof fn each_press_is_a_char(strokes: [Stroke], layout: Layout) {
+  claim text_of(strokes, layout).size == strokes.count(stroke => is_char(stroke))
+}
+
+proof fn picks_only_shorten(strokes: [Stroke], picks: [Bool]) {
+  spec has_skipped = any i, stroke in strokes { is_char(stroke) and picks.get(i) == false }
+
+  claim picked(strokes, picks).count(stroke => is_char(stroke)) + Int(has_skipped)
+    <= strokes.count(stroke => is_char(stroke))
+
+  if strokes.size > 0 { picks_only_shorten(strokes[..strokes.size - 1], picks) }
+}
+
+proof fn each_start_could_be_typed_over(
+  burst: [Stroke],
+  start: Int,
+  size: Int,
+  now: Duration,
+  settings: Settings,
+) {
+  require 0 <= start < size < burst.size
+  require could_be_typed_over(burst, start, burst[burst.size - 1].at, settings)
+  decreases burst.size
+
+  claim burst[size - 1].at <= burst[size].at
+  claim if not has_ended(burst[..size]) { goes_on(burst[..size], burst[size].at, settings.max_gap) }
+  claim if burst[size - 1].at <= now <= burst[size].at {
+    could_be_typed_over(burst[..size], start, now, settings)
+  }
+
+  before = burst[..burst.size - 1]
+  last = burst[burst.size - 1]
+  prove burst == before + [last]
+  if size == before.size {
+    it_could_before(before, last, start, now, settings)
+  } else {
+    it_could_before(before, last, start, before[before.size - 1].at, settings)
+    each_start_could_be_typed_over(before, start, size, now, settings)
+    prove before[..size] == burst[..size]
+  }
 }
 
 proof fn each_start_could_be_scan(

@@ -5,8 +5,9 @@ import ./events {
   Event, has_true_shifts, misses_only_scanners_shifts, scan_end_in, types_with_true_shifts,
 }
 import ./guesses {
-  a_scan_starts_with_a_press, a_start_was_one_before, an_ended_start_is_a_scan, could_start_scan,
-  could_start_scan_until, deadline_of_taps, read_taps, without_persons,
+  a_later_tap_follows_one, a_scan_starts_with_a_press, a_start_was_one_before,
+  an_ended_start_is_a_scan, could_start_scan, could_start_scan_until, deadline_of_taps, read_taps,
+  without_persons,
 }
 import ./keys { Stroke }
 import ./queue { Queue }
@@ -278,4 +279,22 @@ pub proof fn the_last_press_is_kept(burst: [Stroke], start: Int) {
     the_last_press_is_kept(burst[..burst.size - 1], start)
     prove burst[start..][..burst.size - start - 1] == burst[..burst.size - 1][start..]
   }
+}
+
+// A burst can't end with two scans, since the shorter would begin just after a tap of the longer.
+pub proof fn a_scan_has_one_start(burst: [Stroke], start: Int, later: Int, settings: Settings) {
+  require 0 <= start < later < burst.size, is_ending(burst[burst.size - 1]), ends_only_once(burst)
+  require is_tap(burst[start..], 0, settings.max_gap), is_tap(burst[later..], 0, settings.max_gap)
+  require is_fast(without_persons(burst[start..], settings.max_gap), settings)
+  require burst[later].at < burst[later].at + settings.max_gap
+
+  claim not may_start_at(burst, later, settings)
+
+  prove every i in start..burst.size { burst[start..][i - start + 1..] == burst[i + 1..] }
+  prove burst[later..][1..] == burst[later + 1..]
+  prove every i in 0..burst.size - start {
+    is_tap(burst[start..], i, settings.max_gap) == is_tap(burst, start + i, settings.max_gap)
+  }
+
+  a_later_tap_follows_one(burst[start..], later - start, settings)
 }

@@ -759,3 +759,44 @@ pub proof fn an_ended_start_is_a_scan(strokes: [Stroke], now: Duration, settings
     }
   }
 }
+
+pub proof fn a_scan_is_a_start(strokes: [Stroke], settings: Settings) {
+  spec own = without_persons(strokes, settings.max_gap)
+
+  require 0 < strokes.size <= 128, is_ending(strokes[strokes.size - 1])
+  require is_tap(strokes, 0, settings.max_gap), could_be_scan(own, settings)
+  require runs_forward(strokes, strokes[strokes.size - 1].at)
+  require strokes[strokes.size - 1].at < strokes[0].at + settings.max_hold
+
+  claim could_start_scan(strokes, strokes[strokes.size - 1].at, settings)
+
+  an_ending_decides_all(strokes, settings.max_gap)
+  if first_fit(own, settings) is some(layout) {
+    prove could_be_taps(
+      strokes,
+      scanners_picks(strokes, settings.max_gap),
+      strokes[strokes.size - 1].at,
+      layout,
+      settings,
+    )
+  }
+}
+
+// Each of a scan's taps but the first has another within a gap before it.
+pub proof fn a_later_tap_follows_one(strokes: [Stroke], at: Int, settings: Settings) {
+  require 0 < at < strokes.size, is_ending(strokes[strokes.size - 1]), ends_only_once(strokes)
+  require is_tap(strokes, 0, settings.max_gap), is_tap(strokes, at, settings.max_gap)
+  require is_fast(without_persons(strokes, settings.max_gap), settings)
+
+  claim any i in 0..at {
+    is_tap(strokes, i, settings.max_gap) and strokes[at].at - strokes[i].at < settings.max_gap
+  }
+
+  picks = scanners_picks(strokes, settings.max_gap)
+  an_ending_decides_all(strokes, settings.max_gap)
+  prove strokes[..strokes.size] == strokes and strokes[..at + 1][..at] == strokes[..at]
+  picks_fail_for_good(strokes, picks, at + 1, strokes.size, :us, settings)
+  picks_fail_for_good(strokes, picks, at, at, :us, settings)
+  last_pick_is_last_press(strokes, picks, at)
+  prove is_tap(strokes, last_pick(strokes, picks, at), settings.max_gap)
+}
