@@ -44,7 +44,6 @@ pub fn deadline_of_taps(strokes: [Stroke], now: Duration, settings: Settings) ->
     if not stroke.is_press() { continue }
     is_a_tap = owner(stroke, strokes[pivot + 1..], settings.max_gap) is :scanner
     if not (is_a_tap and has_later_tap) and fits_with_pivot(strokes, pivot, settings) {
-      prove is_good_pivot(strokes, pivot, settings)
       prove every at: Duration {
         if runs_forward(strokes, at) {
           could_start_scan(strokes, at, settings)
@@ -94,9 +93,7 @@ fn is_in_order(strokes: [Stroke], now: Duration) -> Bool {
   claim result == runs_forward(strokes, now)
 
   var next = now
-  for i, stroke in reverse strokes {
-    invariant runs_forward(strokes[i..], now) and next == (strokes.get(i)?.at else now)
-
+  for stroke in reverse strokes {
     if stroke.at > next { return false }
     next = stroke.at
   }
@@ -137,8 +134,6 @@ fn Guess.read(self, strokes: [Stroke], settings: Settings) -> Reading? {
   }
 
   for choice in 0..settings.layouts.size {
-    invariant every i in 0..choice { not @works(strokes, settings.layouts[i], settings) }
-
     if @read_on(choice, strokes, settings) is some(reading) { return reading }
   }
 

@@ -75,8 +75,6 @@ fn level(rows: [Str; 4]) -> Level {
 internal proof fn a_char_has_one_key(layout: Layout, key: Key, is_shifted: Bool) {
   claim if layout.char(key, is_shifted) is some(char) and Int(char) < 128 {
     key_for(layout, char.lower_ascii()) == key
-  } by {
-    cases layout
   }
 }
 

@@ -42,7 +42,6 @@ pub fn feed_clean_scan(
   claim filter.settings == old filter.settings
 
   for i, times in ticks {
-    invariant filter.settings == old filter.settings
     invariant if i == 0 {
       not goes_on(filter.burst, strokes[0].at, filter.settings.max_gap)
     } else {
@@ -118,11 +117,9 @@ pub fn feed_typed_over_scan(
   spec settings = filter.settings
   spec own = without_persons(strokes, settings.max_gap)
   proof each_start_could_be_scan(own, own.size, settings, layout, number)
-  prove own[..own.size] == own and burst[earlier.size..] == strokes
   proof a_scan_is_a_start(strokes, settings)
   proof a_persons_key_is_too_many(earlier, strokes, settings, layout, number)
   for i, times in ticks {
-    invariant filter.settings == settings
     invariant if i == 0 {
       filter.burst == old filter.burst
     } else {
@@ -141,7 +138,6 @@ pub fn feed_typed_over_scan(
     _ = filter.feed(strokes[i])
     prove filter.burst == burst[..size + 1]
     for now in times {
-      invariant filter.settings == settings
       invariant filter.burst == burst[..size + 1] and filter.held().size > i
 
       proof each_start_could_be_typed_over(burst, earlier.size, size + 1, now, settings)
@@ -153,7 +149,6 @@ pub fn feed_typed_over_scan(
   proof each_start_could_be_typed_over(burst, earlier.size, burst.size - 1, last.at, settings)
   prove burst == burst[..burst.size - 1] + [last]
   events = copy filter.feed(strokes[strokes.size - 1])
-  prove filter.burst == burst
   prove every start in 0..burst.size {
     if is_typed_over_scan(events, burst, start, settings) { start == earlier.size }
   } by {
@@ -325,13 +320,11 @@ proof fn each_start_could_be_typed_over(
 
   before = burst[..burst.size - 1]
   last = burst[burst.size - 1]
-  prove burst == before + [last]
   if size == before.size {
     it_could_before(before, last, start, now, settings)
   } else {
     it_could_before(before, last, start, before[before.size - 1].at, settings)
     each_start_could_be_typed_over(before, start, size, now, settings)
-    prove before[..size] == burst[..size]
   }
 }
 

@@ -102,7 +102,6 @@ fn Queue.send(edit self, count: Size, share: Share) {
   for i in 0..count {
     // Only a scan hides a Shift, and only until a later stroke of that key.
     invariant if had_true_shifts { misses_only_scanners_shifts(@sent()) }
-    invariant if hides_no_shift { types_with_true_shifts(@sent()) }
     invariant every shift in [left_shift, right_shift] {
       if had_true_shifts and not agrees_on(@sent(), shift) {
         share is not :nothing

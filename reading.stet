@@ -140,9 +140,6 @@ pub proof fn an_ending_completes(
 
   claim reading.progress.is_complete
     and format.is_tag(text_of(strokes, layout), reading.progress.number)
-
-  text = text_of(strokes, layout)
-  prove text.size > 0 and text[text.size - 1] is '\n' | '\t'
 }
 
 // Trying another layout can't turn one ski's tag into another's.

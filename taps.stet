@@ -163,10 +163,7 @@ proof fn an_owner_is_final(press: Stroke, later: [Stroke], more: [Stroke], max_g
     else => owner_of(press, later, max_gap)
   }
 
-  if later.size > 0 {
-    an_owner_is_final(press, later[1..], more, max_gap)
-    prove (later + more)[1..] == later[1..] + more
-  }
+  if later.size > 0 { an_owner_is_final(press, later[1..], more, max_gap) }
 }
 
 // One more stroke can only decide a press that was undecided, and makes it a tap only in time.
@@ -193,7 +190,6 @@ pub proof fn more_strokes_keep_a_tap(strokes: [Stroke], next: Stroke, max_gap: D
       }
   } by {
     an_owner_is_final(stroke, strokes[i + 1..], [next], max_gap)
-    prove longer[i + 1..] == strokes[i + 1..] + [next]
   }
 }
 
@@ -205,7 +201,6 @@ pub proof fn an_ending_adds_no_tap(strokes: [Stroke], max_gap: Duration) {
   }
 
   more_strokes_keep_a_tap(strokes[..strokes.size - 1], strokes[strokes.size - 1], max_gap)
-  prove strokes == strokes[..strokes.size - 1] + [strokes[strokes.size - 1]]
 }
 
 proof fn taps_are_remembered(before: [Stroke], later: [Stroke], at: Duration, max_gap: Duration) {
@@ -217,11 +212,6 @@ proof fn taps_are_remembered(before: [Stroke], later: [Stroke], at: Duration, ma
   if before.last() is some(last) {
     rest = before[..before.size - 1]
     taps_are_remembered(rest, [last] + later, at, max_gap)
-    prove rest + ([last] + later) == before + later
-    prove ([last] + later)[1..] == later
-    prove (before + later)[before.size..] == later
-    prove is_tap(before + later, rest.size, max_gap)
-      == (tap_across(before, last.key(), later, max_gap) is not none)
     prove tap_across(rest, last.key(), [last] + later, max_gap)
       == tap_across(rest, last.key(), [last], max_gap)
     prove every key: Key {
@@ -241,16 +231,7 @@ proof fn a_tap_is_remembered(before: [Stroke], later: [Stroke], max_gap: Duratio
     rest = before[..before.size - 1]
     a_tap_is_remembered(rest, [last] + later, max_gap)
     prove rest + ([last] + later) == before + later
-    prove ([last] + later)[1..] == later
-    prove (before + later)[before.size..] == later
-    prove is_tap(before + later, rest.size, max_gap)
-      == (tap_across(before, last.key(), later, max_gap) is not none)
     prove tap_across(rest, last.key(), [last] + later, max_gap)
       == tap_across(rest, last.key(), [last], max_gap)
-    prove every key: Key {
-      if key != last.key() {
-        tap_across(rest, key, [last] + later, max_gap) == tap_across(before, key, later, max_gap)
-      }
-    }
   }
 }

@@ -94,11 +94,9 @@ pub fn sift(
     spec typed = queue.events()
     prove types_every_press(typed)
     swallow_taps(edit queue, settings)
-    prove is_typed_over_scan(queue.events(), burst, first + count, settings)
     return :scanned
   }
 
-  prove passed.strokes == burst
   if is_enter_after_scan and not passed.has_tap() {
     queue.pass_on(count - 1)
     prove types_every_press(queue.events()) and queue.held() == [last]
@@ -141,13 +139,6 @@ pub fn skip_typing(
   }
 
   for i, stroke in held {
-    invariant passed.strokes == old passed.strokes + held[..i]
-      and passed.max_gap == settings.max_gap
-    invariant every start in first + from..first + i {
-      not could_be_typed_over(burst, start, now, settings)
-    }
-
-    prove passed.strokes + held[i..] == burst and burst[first + i..] == held[i..]
     proof a_scan_starts_with_a_press(held[i..], now, settings)
     if settings.allow_typing
         and i >= from
@@ -157,7 +148,6 @@ pub fn skip_typing(
       return (i, deadline)
     }
 
-    prove if i >= from { not could_be_typed_over(burst, first + i, now, settings) }
     passed.add(stroke)
   }
 
@@ -261,8 +251,6 @@ pub proof fn it_could_before(
     could_be_typed_over(burst, start, now, settings)
   }
 
-  prove (burst + [stroke])[start..] == burst[start..] + [stroke]
-
   a_start_was_one_before(burst[start..], stroke, now, settings)
   more_strokes_keep_a_tap(burst, stroke, settings.max_gap)
   the_last_press_is_kept(burst, start)
@@ -275,10 +263,7 @@ pub proof fn the_last_press_is_kept(burst: [Stroke], start: Int) {
     last_press_in(burst) == last_press_in(burst[start..])
   }
 
-  if start < burst.size {
-    the_last_press_is_kept(burst[..burst.size - 1], start)
-    prove burst[start..][..burst.size - start - 1] == burst[..burst.size - 1][start..]
-  }
+  if start < burst.size { the_last_press_is_kept(burst[..burst.size - 1], start) }
 }
 
 // A burst can't end with two scans, since the shorter would begin just after a tap of the longer.
@@ -289,12 +274,6 @@ pub proof fn a_scan_has_one_start(burst: [Stroke], start: Int, later: Int, setti
   require burst[later].at < burst[later].at + settings.max_gap
 
   claim not may_start_at(burst, later, settings)
-
-  prove every i in start..burst.size { burst[start..][i - start + 1..] == burst[i + 1..] }
-  prove burst[later..][1..] == burst[later + 1..]
-  prove every i in 0..burst.size - start {
-    is_tap(burst[start..], i, settings.max_gap) == is_tap(burst, start + i, settings.max_gap)
-  }
 
   a_later_tap_follows_one(burst[start..], later - start, settings)
 }

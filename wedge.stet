@@ -363,7 +363,6 @@ fn Filter.pass_on_all(edit self) {
   if @queue.held().is_empty() { return }
   for i, stroke in @queue.held() {
     invariant @passed.strokes == old @passed.strokes + @held()[..i]
-    invariant @passed.max_gap == @settings.max_gap
 
     @passed.add(stroke)
   }
@@ -533,13 +532,6 @@ proof fn steps_back(burst: [Stroke], stroke: Stroke, settings: Settings) {
   } by {
     it_could_before(burst, stroke, start, stroke.at, settings)
   }
-
-  prove (burst + [stroke])[..burst.size] == burst
-  prove every layout in settings.layouts {
-    if fits(burst + [stroke], settings.format, layout) { fits(burst, settings.format, layout) }
-  } by {
-    a_misfit_is_final(burst + [stroke], burst.size, settings.format, layout)
-  }
 }
 
 proof fn a_due_start_is_over(filter: Filter, now: Duration) {
@@ -547,8 +539,5 @@ proof fn a_due_start_is_over(filter: Filter, now: Duration) {
     not could_be_typed_over(filter.burst, filter.held_from(), now, filter.settings)
   }
 
-  if not filter.held().is_empty() {
-    prove filter.burst[filter.held_from()..] == filter.held()
-    a_start_is_recent(filter.held(), now, filter.settings)
-  }
+  if not filter.held().is_empty() { a_start_is_recent(filter.held(), now, filter.settings) }
 }

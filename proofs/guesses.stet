@@ -133,8 +133,6 @@ proof fn a_failed_guess_is_final(
   if size < later {
     a_failed_guess_is_final(guess, strokes, size, later - 1, layout, settings)
     the_first_stroke_leads(guess, strokes, later - 1, layout, settings)
-    before = guess.taken(strokes, later - 1, layout, settings)
-    a_misfit_is_final(before + [strokes[later - 1]], before.size, settings.format, layout)
   }
 }
 
@@ -194,7 +192,6 @@ proof fn takes_what_is_picked(
 
   if size > 0 {
     takes_what_is_picked(guess, strokes, picks, size - 1, layout, settings)
-    prove strokes[..size][..size - 1] == strokes[..size - 1]
   }
 }
 
@@ -209,7 +206,6 @@ proof fn an_ending_leaves_no_guess(
   claim guess.taken(strokes, strokes.size, layout, settings)
     == without_persons(strokes, settings.max_gap)
 
-  an_ending_decides_all(strokes, settings.max_gap)
   takes_what_is_picked(
     guess,
     strokes,
@@ -224,10 +220,6 @@ pub proof fn an_ending_decides_all(strokes: [Stroke], max_gap: Duration) {
   require strokes.size > 0 and is_ending(strokes[strokes.size - 1])
 
   claim every i in 0..strokes.size { not is_owned_by(:undecided, strokes, i, max_gap) }
-
-  prove every i in 0..strokes.size - 1 {
-    strokes[i + 1..][strokes.size - 2 - i] == strokes[strokes.size - 1]
-  }
 }
 
 // Where the last press that's picked is, among the first `size` strokes, or -1.
@@ -250,10 +242,7 @@ proof fn last_pick_is_last_press(strokes: [Stroke], picks: [Bool], size: Int) {
   claim last_press_in(picked(strokes[..size], picks))
     == strokes.get(last_pick(strokes, picks, size))?.at
 
-  if size > 0 {
-    last_pick_is_last_press(strokes, picks, size - 1)
-    prove strokes[..size][..size - 1] == strokes[..size - 1]
-  }
+  if size > 0 { last_pick_is_last_press(strokes, picks, size - 1) }
 }
 
 proof fn a_guess_is_possible(
@@ -272,10 +261,7 @@ proof fn a_guess_is_possible(
   picks = guess.picks(strokes, layout, settings)
   takes_what_is_picked(guess, strokes, picks, strokes.size, layout, settings)
   last_pick_is_last_press(strokes, picks, strokes.size)
-  prove strokes[..strokes.size] == strokes
-  prove picks[0] and picks[guess.pivot]
   prove is_possible(strokes, picks, now, settings.max_gap)
-  prove could_be_taps(strokes, picks, now, layout, settings)
 }
 
 // Each way is matched by a guess.
@@ -310,11 +296,8 @@ proof fn picks_fail_for_good(
   claim if is_fast(whole, settings) { is_fast(start, settings) }
   claim if fits(whole, settings.format, layout) { fits(start, settings.format, layout) }
 
-  prove strokes[..later][..later - 1] == strokes[..later - 1]
   if later > 1 {
     picks_fail_for_good(strokes, picks, min(size, later - 1), later - 1, layout, settings)
-    before = picked(strokes[..later - 1], picks)
-    a_misfit_is_final(before + [strokes[later - 1]], before.size, settings.format, layout)
   }
 }
 
@@ -381,14 +364,11 @@ proof fn a_guess_keeps_up(
   claim has_same_shifts(taken, taps)
   claim is_as_good(text_of(taken, layout), text_of(taps, layout), strokes[size..], layout, settings)
 
-  prove strokes[..strokes.size] == strokes
   picks_fail_for_good(strokes, picks, size, strokes.size, layout, settings)
   if size == guess.pivot + 1 {
     takes_what_is_picked(guess, strokes, picks, size, layout, settings)
   } else {
     a_guess_keeps_up(guess, strokes, picks, size - 1, layout, settings)
-    prove strokes[..size][..size - 1] == strokes[..size - 1]
-    prove strokes[size - 1..] == [strokes[size - 1]] + strokes[size..]
     a_step_keeps_up(
       guess.taken(strokes, size - 1, layout, settings),
       picked(strokes[..size - 1], picks),
@@ -469,10 +449,6 @@ proof fn an_undecided_press_is_its_keys_last(strokes: [Stroke], max_gap: Duratio
       every j in i + 1..strokes.size { strokes[j].key() != stroke.key() }
     }
   }
-
-  prove every i in 0..strokes.size {
-    every j in i + 1..strokes.size { strokes[i + 1..][j - i - 1] == strokes[j] }
-  }
 }
 
 proof fn a_way_has_a_pivot(
@@ -492,22 +468,13 @@ proof fn a_way_has_a_pivot(
   }
 
   max_gap = settings.max_gap
-  prove strokes[..strokes.size] == strokes
   last_pick_is_last_press(strokes, picks, strokes.size)
   an_undecided_press_is_its_keys_last(strokes, max_gap)
   pivot = first_open_pick(strokes, picks, 0, max_gap) else last_pick(strokes, picks, strokes.size)
   left = picks_shift(strokes, picks, left_shift, max_gap)
   right = picks_shift(strokes, picks, right_shift, max_gap)
   guess = Guess { pivot, takes_left_shift: left, takes_right_shift: right }
-  prove now < strokes[pivot].at + max_gap
-  prove guess.follows(strokes, picks, max_gap)
-  prove not (is_released_in_time(strokes, pivot, max_gap)
-    and has_tap_from(strokes, pivot + 1, max_gap))
-  prove (if left { ends_down(strokes, left_shift) })
-    and if right { ends_down(strokes, right_shift) }
   a_followed_guess_works(guess, strokes, picks, now, layout, settings)
-  prove has_guess_with(strokes, pivot, left, right, settings)
-  prove is_good_pivot(strokes, pivot, settings)
 }
 
 // Where the first undecided key other than a Shift is picked, at `from` or later.
@@ -550,8 +517,6 @@ proof fn a_followed_guess_works(
   require now < strokes[0].at + settings.max_hold
 
   claim guess.works(strokes, layout, settings)
-
-  prove strokes[..strokes.size] == strokes
 
   picks_fail_for_good(strokes, picks, guess.pivot + 1, strokes.size, layout, settings)
   takes_what_is_picked(guess, strokes, picks, guess.pivot + 1, layout, settings)
@@ -617,17 +582,6 @@ proof fn pivots_are_enough(strokes: [Stroke], now: Duration, settings: Settings)
 
 pub proof fn a_scan_starts_with_a_press(strokes: [Stroke], now: Duration, settings: Settings) {
   claim if could_start_scan(strokes, now, settings) { strokes[0].is_press() }
-
-  if strokes.size > 0 {
-    prove strokes[..strokes.size] == strokes
-    prove every picks: [Bool] {
-      every layout in settings.layouts {
-        if could_be_taps(strokes, picks, now, layout, settings) { strokes[0].is_press() }
-      }
-    } by {
-      picks_fail_for_good(strokes, picks, 1, strokes.size, layout, settings)
-    }
-  }
 }
 
 pub proof fn last_press_is_latest(strokes: [Stroke], at: Int, now: Duration) {
@@ -644,10 +598,6 @@ pub proof fn last_press_is_latest(strokes: [Stroke], at: Int, now: Duration) {
 
 pub proof fn a_lone_start_is_a_burst(stroke: Stroke, settings: Settings) {
   claim if could_start_scan([stroke], stroke.at, settings) { could_be_scan([stroke], settings) }
-
-  prove every picks: [Bool] {
-    if picks.first() == true { picked([stroke], picks) == [stroke] }
-  }
 }
 
 pub proof fn a_start_is_recent(strokes: [Stroke], now: Duration, settings: Settings) {
@@ -659,8 +609,6 @@ pub proof fn a_start_is_recent(strokes: [Stroke], now: Duration, settings: Setti
     pivots_are_enough(strokes, now, settings)
     prove every pivot, stroke in strokes {
       if stroke.is_press() { last_press_in(strokes) is some(last) and stroke.at <= last }
-    } by {
-      last_press_is_latest(strokes, pivot, now)
     }
   }
 }
@@ -682,8 +630,6 @@ pub proof fn a_start_was_one_before(
   claim strokes[strokes.size - 1].at <= next.at
   claim was_one
 
-  prove every i, stroke in strokes { (strokes + [next])[i] == stroke }
-  prove runs_forward(strokes, next.at)
   prove every picks: [Bool] {
     every layout in settings.layouts {
       if could_be_taps(strokes + [next], picks, next.at, layout, settings) { was_one }
@@ -708,15 +654,9 @@ proof fn picks_held_before(
   claim last_press_in(strokes) is some(last) and last <= next.at < last + settings.max_gap
 
   longer = strokes + [next]
-  prove longer[..strokes.size] == strokes
-    and longer[..longer.size] == longer
-    and strokes[..strokes.size] == strokes
-  prove every i, stroke in strokes { longer[i] == stroke }
   picks_fail_for_good(longer, picks, strokes.size, longer.size, layout, settings)
-  picks_fail_for_good(strokes, picks, strokes.size, strokes.size, layout, settings)
   more_strokes_keep_a_tap(strokes, next, settings.max_gap)
   prove is_possible(strokes, picks, now, settings.max_gap)
-  prove last_press_in(picked(strokes, picks)) is some(last) and next.at < last + settings.max_gap
   last_pick_is_last_press(strokes, picks, strokes.size)
   last_press_is_latest(strokes, last_pick(strokes, picks, strokes.size), next.at)
 }
@@ -742,7 +682,6 @@ pub proof fn an_ended_start_is_a_scan(strokes: [Stroke], now: Duration, settings
   claim is_scan and is_tap(strokes, 0, settings.max_gap)
   claim own.last() == strokes[strokes.size - 1]
 
-  an_ending_decides_all(strokes, settings.max_gap)
   a_scan_starts_with_a_press(strokes, now, settings)
   prove every picks: [Bool] {
     every layout in settings.layouts {
@@ -750,13 +689,6 @@ pub proof fn an_ended_start_is_a_scan(strokes: [Stroke], now: Duration, settings
     }
   } by {
     same_picks(strokes, picks, scanners_picks(strokes, settings.max_gap))
-  }
-
-  if strokes.size == 1 {
-    prove own == strokes
-    prove every layout: Layout { not fits(own, settings.format, layout) } by {
-      prove text_of(own, layout).size == 1 and text_of(own, layout)[0] is '\n' | '\t'
-    }
   }
 }
 
@@ -769,17 +701,6 @@ pub proof fn a_scan_is_a_start(strokes: [Stroke], settings: Settings) {
   require strokes[strokes.size - 1].at < strokes[0].at + settings.max_hold
 
   claim could_start_scan(strokes, strokes[strokes.size - 1].at, settings)
-
-  an_ending_decides_all(strokes, settings.max_gap)
-  if first_fit(own, settings) is some(layout) {
-    prove could_be_taps(
-      strokes,
-      scanners_picks(strokes, settings.max_gap),
-      strokes[strokes.size - 1].at,
-      layout,
-      settings,
-    )
-  }
 }
 
 // Each of a scan's taps but the first has another within a gap before it.
@@ -793,10 +714,6 @@ pub proof fn a_later_tap_follows_one(strokes: [Stroke], at: Int, settings: Setti
   }
 
   picks = scanners_picks(strokes, settings.max_gap)
-  an_ending_decides_all(strokes, settings.max_gap)
-  prove strokes[..strokes.size] == strokes and strokes[..at + 1][..at] == strokes[..at]
   picks_fail_for_good(strokes, picks, at + 1, strokes.size, :us, settings)
-  picks_fail_for_good(strokes, picks, at, at, :us, settings)
   last_pick_is_last_press(strokes, picks, at)
-  prove is_tap(strokes, last_pick(strokes, picks, at), settings.max_gap)
 }
