@@ -13,11 +13,14 @@ import ./bursts { ends_only_once, is_ending, last_press_in }
 import ./keys { Key, Stroke, left_shift, right_shift }
 import ./layouts { Layout, a_char_has_one_key, key_for }
 import ./reading { Reading, a_misfit_is_final, fits, is_down, text_of }
-import ./taps { ends_burst, is_owned_by, is_tap, more_strokes_keep_a_tap, owner, owner_of }
+import ./taps { Owner, ends_burst, is_owned_by, is_tap, more_strokes_keep_a_tap, owner, owner_of }
 import ./wedge { Settings, could_be_scan, first_fit, is_fast }
 
 // The pivot's position, and whether each Shift that's still down is taken for a tap.
 type Guess { pivot: Size, takes_left_shift: Bool, takes_right_shift: Bool }
+
+// Whose each press is, by its position.
+type Owners = [Owner; 128]
 
 // Returns the moment from which no scan could start with the first of these strokes, if no more
 // come. Returns none if that's so already. They're the latest strokes of a burst.
@@ -29,12 +32,14 @@ pub fn deadline_of_taps(strokes: [Stroke], now: Duration, settings: Settings) ->
     now < deadline and could_start_scan_until(strokes, deadline, settings)
   }
 
-  proof a_scan_starts_with_a_press(strokes, now, settings)
+  proof a_scan_starts_with_a_fit(strokes, now, settings)
   first = try strokes.first()
   if not first.is_press() or now >= first.at + settings.max_hold { return none }
+  if Reading.new().extended([first], settings.format, settings.layouts) is none { return none }
   if not is_in_order(strokes, now) { return none }
 
   proof pivots_are_enough(strokes, now, settings)
+  owners = owners_of(strokes, settings.max_gap)
   var has_later_tap = false
   for pivot, stroke in reverse strokes {
     invariant has_later_tap == has_tap_from(strokes, pivot, settings.max_gap)
@@ -42,8 +47,8 @@ pub fn deadline_of_taps(strokes: [Stroke], now: Duration, settings: Settings) ->
 
     if now >= stroke.at + settings.max_gap { break }
     if not stroke.is_press() { continue }
-    is_a_tap = owner(stroke, strokes[pivot + 1..], settings.max_gap) is :scanner
-    if not (is_a_tap and has_later_tap) and fits_with_pivot(strokes, pivot, settings) {
+    is_a_tap = owners[pivot] is :scanner
+    if not (is_a_tap and has_later_tap) and fits_with_pivot(strokes, owners, pivot, settings) {
       prove every at: Duration {
         if runs_forward(strokes, at) {
           could_start_scan(strokes, at, settings)
@@ -65,7 +70,7 @@ pub fn deadline_of_taps(strokes: [Stroke], now: Duration, settings: Settings) ->
 
 // Reads strokes that end with Enter or Tab, which leaves nothing to guess.
 pub fn read_taps(strokes: [Stroke], settings: Settings) -> Reading? {
-  require strokes.size > 0
+  require 0 < strokes.size <= 128
   proved require is_ending(strokes[strokes.size - 1])
 
   spec own = without_persons(strokes, settings.max_gap)
@@ -85,7 +90,7 @@ pub fn read_taps(strokes: [Stroke], settings: Settings) -> Reading? {
     an_ending_leaves_no_guess(guess, strokes, layout, settings)
   }
 
-  guess.read(strokes, settings)
+  guess.read(strokes, owners_of(strokes, settings.max_gap), settings)
 }
 
 // If the clock was set back, there's no telling how long a key was down.
@@ -101,20 +106,45 @@ fn is_in_order(strokes: [Stroke], now: Duration) -> Bool {
   true
 }
 
-fn fits_with_pivot(strokes: [Stroke], pivot: Size, settings: Settings) -> Bool {
+// Every guess needs these, and finding one can take a look at all of the later strokes.
+fn owners_of(strokes: [Stroke], max_gap: Duration) -> Owners {
+  require strokes.size <= 128
+
+  claim are_owners(result, strokes, max_gap)
+
+  var owners: Owners = [:undecided; 128]
+  for i, stroke in strokes {
+    if stroke.is_press() { owners[i] = owner(stroke, strokes[i + 1..], max_gap) }
+  }
+
+  owners
+}
+
+fn fits_with_pivot(strokes: [Stroke], owners: Owners, pivot: Size, settings: Settings) -> Bool {
+  proved require are_owners(owners, strokes, settings.max_gap)
+
   claim result == has_guess(strokes, pivot, settings)
 
   is_left_down = is_still_down(strokes, left_shift)
   is_right_down = is_still_down(strokes, right_shift)
-  fits_with(strokes, pivot, false, false, settings)
-    or (is_left_down and fits_with(strokes, pivot, true, false, settings))
-    or (is_right_down and fits_with(strokes, pivot, false, true, settings))
-    or (is_left_down and is_right_down and fits_with(strokes, pivot, true, true, settings))
+  fits_with(strokes, owners, pivot, false, false, settings)
+    or (is_left_down and fits_with(strokes, owners, pivot, true, false, settings))
+    or (is_right_down and fits_with(strokes, owners, pivot, false, true, settings))
+    or (is_left_down and is_right_down and fits_with(strokes, owners, pivot, true, true, settings))
 }
 
-fn fits_with(strokes: [Stroke], pivot: Size, left: Bool, right: Bool, settings: Settings) -> Bool {
+fn fits_with(
+  strokes: [Stroke],
+  owners: Owners,
+  pivot: Size,
+  left: Bool,
+  right: Bool,
+  settings: Settings,
+) -> Bool {
+  proved require are_owners(owners, strokes, settings.max_gap)
+
   guess = Guess { pivot, takes_left_shift: left, takes_right_shift: right }
-  guess.read(strokes, settings) is not none
+  guess.read(strokes, owners, settings) is not none
 }
 
 fn is_still_down(strokes: [Stroke], key: Key) -> Bool {
@@ -124,7 +154,9 @@ fn is_still_down(strokes: [Stroke], key: Key) -> Bool {
 }
 
 // Reads the guess on the first layout that it fits.
-fn Guess.read(self, strokes: [Stroke], settings: Settings) -> Reading? {
+fn Guess.read(self, strokes: [Stroke], owners: Owners, settings: Settings) -> Reading? {
+  proved require are_owners(owners, strokes, settings.max_gap)
+
   claim (result is not none) == any layout in settings.layouts { @works(strokes, layout, settings) }
   claim if result is some(reading) {
     settings.layouts.get(reading.choice) is some(layout)
@@ -134,14 +166,21 @@ fn Guess.read(self, strokes: [Stroke], settings: Settings) -> Reading? {
   }
 
   for choice in 0..settings.layouts.size {
-    if @read_on(choice, strokes, settings) is some(reading) { return reading }
+    if @read_on(choice, strokes, owners, settings) is some(reading) { return reading }
   }
 
   none
 }
 
-fn Guess.read_on(self, choice: Size, strokes: [Stroke], settings: Settings) -> Reading? {
+fn Guess.read_on(
+  self,
+  choice: Size,
+  strokes: [Stroke],
+  owners: Owners,
+  settings: Settings,
+) -> Reading? {
   require choice < settings.layouts.size
+  proved require are_owners(owners, strokes, settings.max_gap)
 
   spec on = settings.layouts[choice]
 
@@ -172,7 +211,9 @@ fn Guess.read_on(self, choice: Size, strokes: [Stroke], settings: Settings) -> R
     is_needed = next is not none and reading.progress.is_in_prefix(settings.format)
     prove is_needed
       == is_needed_after(@taken(strokes, i, layout, settings), stroke, layout, settings)
-    if @takes(strokes, i, is_needed, settings.max_gap) {
+    is_taken = @takes(stroke, i, owners[i], is_needed)
+    prove is_taken == @would_take(strokes, i, is_needed, settings.max_gap)
+    if is_taken {
       is_in_time =
         0s <= stroke.at - last_tap < settings.max_gap and stroke.at - first.at < settings.max_hold
       if not is_in_time { return none }
@@ -188,14 +229,9 @@ fn Guess.read_on(self, choice: Size, strokes: [Stroke], settings: Settings) -> R
 
 // Whether the stroke at `at` is read. `is_needed` says that it types the prefix's next character.
 // A person's releases are read too, since they type nothing and change no Shift that counts.
-fn Guess.takes(self, strokes: [Stroke], at: Size, is_needed: Bool, max_gap: Duration) -> Bool {
-  require at < strokes.size
-
-  claim result == @would_take(strokes, at, is_needed, max_gap)
-
-  stroke = strokes[at]
+fn Guess.takes(self, stroke: Stroke, at: Size, whose: Owner, is_needed: Bool) -> Bool {
   if not stroke.is_press() or ends_burst(stroke) { return true }
-  match owner(stroke, strokes[at + 1..], max_gap) {
+  match whose {
     :scanner => true
     :person => false
     :undecided if stroke.key() == left_shift => @takes_left_shift

@@ -5,7 +5,7 @@ import ./events {
   Event, has_true_shifts, misses_only_scanners_shifts, scan_end_in, types_with_true_shifts,
 }
 import ./guesses {
-  a_later_tap_follows_one, a_scan_starts_with_a_press, a_start_was_one_before,
+  a_later_tap_follows_one, a_scan_starts_with_a_fit, a_start_was_one_before,
   an_ended_start_is_a_scan, could_start_scan, could_start_scan_until, deadline_of_taps, read_taps,
   without_persons,
 }
@@ -139,7 +139,7 @@ pub fn skip_typing(
   }
 
   for i, stroke in held {
-    proof a_scan_starts_with_a_press(held[i..], now, settings)
+    proof a_scan_starts_with_a_fit(held[i..], now, settings)
     if settings.allow_typing
         and i >= from
         and stroke.is_press()

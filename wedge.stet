@@ -21,7 +21,7 @@ import ./events {
   has_true_shifts, misses_only_scanners_shifts, scan_end_in, swallows_all_scanners_releases,
   swallows_only_scanners_releases, types_with_true_shifts,
 }
-import ./guesses { a_lone_start_is_a_burst, a_start_is_recent, could_start_scan_until }
+import ./guesses { a_scan_starts_with_a_fit, a_start_is_recent, could_start_scan_until }
 import ./keys
 import ./layouts
 import ./queue { Queue }
@@ -248,7 +248,7 @@ fn Filter.on_stroke(edit self, stroke: Stroke) {
     if is_in_burst {
       steps_back(@burst, stroke, @settings)
     } else {
-      a_lone_start_is_a_burst(stroke, @settings)
+      a_scan_starts_with_a_fit([stroke], stroke.at, @settings)
     }
   }
 

@@ -4,6 +4,12 @@ part of guesses
 
 // What the code works out.
 
+spec fn are_owners(owners: Owners, strokes: [Stroke], max_gap: Duration) -> Bool {
+  strokes.size <= 128 and every i, stroke in strokes {
+    if stroke.is_press() { owners[i] == owner_of(stroke, strokes[i + 1..], max_gap) }
+  }
+}
+
 spec fn Guess.would_take(
   self,
   strokes: [Stroke],
@@ -580,8 +586,21 @@ proof fn pivots_are_enough(strokes: [Stroke], now: Duration, settings: Settings)
   }
 }
 
-pub proof fn a_scan_starts_with_a_press(strokes: [Stroke], now: Duration, settings: Settings) {
-  claim if could_start_scan(strokes, now, settings) { strokes[0].is_press() }
+pub proof fn a_scan_starts_with_a_fit(strokes: [Stroke], now: Duration, settings: Settings) {
+  claim if could_start_scan(strokes, now, settings) { could_be_scan([strokes[0]], settings) }
+
+  if strokes.size > 0 {
+    prove strokes[..strokes.size] == strokes and strokes[..1] == [strokes[0]]
+    prove every picks: [Bool] {
+      every layout in settings.layouts {
+        if could_be_taps(strokes, picks, now, layout, settings) {
+          could_be_scan([strokes[0]], settings)
+        }
+      }
+    } by {
+      picks_fail_for_good(strokes, picks, 1, strokes.size, layout, settings)
+    }
+  }
 }
 
 pub proof fn last_press_is_latest(strokes: [Stroke], at: Int, now: Duration) {
@@ -595,10 +614,6 @@ pub proof fn last_press_is_latest(strokes: [Stroke], at: Int, now: Duration) {
 }
 
 // What callers need to know of a start.
-
-pub proof fn a_lone_start_is_a_burst(stroke: Stroke, settings: Settings) {
-  claim if could_start_scan([stroke], stroke.at, settings) { could_be_scan([stroke], settings) }
-}
 
 pub proof fn a_start_is_recent(strokes: [Stroke], now: Duration, settings: Settings) {
   claim if could_start_scan(strokes, now, settings) {
@@ -682,7 +697,7 @@ pub proof fn an_ended_start_is_a_scan(strokes: [Stroke], now: Duration, settings
   claim is_scan and is_tap(strokes, 0, settings.max_gap)
   claim own.last() == strokes[strokes.size - 1]
 
-  a_scan_starts_with_a_press(strokes, now, settings)
+  a_scan_starts_with_a_fit(strokes, now, settings)
   prove every picks: [Bool] {
     every layout in settings.layouts {
       if could_be_taps(strokes, picks, now, layout, settings) { is_scan }
