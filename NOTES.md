@@ -17,8 +17,8 @@ None.
 8. The filter never changes which character a typed key makes, by hiding a Shift or adding one. The
    one exception is that a person's key never takes the scanner's swallowed Shift.
 9. An Enter or a Tab that isn't part of a scan is passed on at once, in its order.
-10. With `allow_typing` on, a clean scan that's all taps gives the same scan when a person types over
-    it, within the buffer, and holds each key for `max_gap` or longer. The form gets just that
+10. With `allow_typing` on, a clean scan that's all taps gives the same scan when a person types
+    over it, within the buffer, and holds each key for `max_gap` or longer. The form gets just that
     person's keys. This needn't cover Shift, Enter, Tab or the tag's own keys.
 11. A burst that's a scan with `allow_typing` off is the same scan with it on.
 

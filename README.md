@@ -1,7 +1,8 @@
 # wedge
 A barcode scanner that pretends to be a keyboard types its tags into whatever field has the focus.
 This package sits on the keyboard stream, turns the scanner's bursts into scan events, and passes
-a person's typing on. It reads a tag correctly even if the scanner is set to another layout.
+a person's typing on. It reads a tag correctly even if the scanner is set to another layout, or
+someone is typing as it scans.
 
 Add it with `stet add path/to/this/folder shop/wedge`.
 
@@ -25,7 +26,7 @@ fn main() {
   var filter = Filter.new()
   for stroke in scanned + typed {
     // Wait for the next stroke or for the deadline, whichever comes first.
-    if filter.deadline() is some(deadline) and deadline < stroke.at {
+    while filter.deadline() is some(deadline) and deadline < stroke.at {
       for event in filter.advance(deadline) { handle(event) }
     }
 
@@ -53,7 +54,7 @@ demo/main.stet shows a name field with and without the filter. Build it with
 | `Filter.new(settings)` | Makes a filter. The settings are optional. |
 | `feed(stroke)` | Takes the next stroke, and returns the events that are ready. |
 | `deadline()` | Says when to call `advance`, or returns none if nothing is held. |
-| `advance(now)` | Returns the held strokes if their deadline has come. Feed any strokes that are waiting first, or it may cut a scan short. |
+| `advance(now)` | Returns the held strokes whose deadline has come. Later ones may stay held, so ask for the deadline again. Feed any strokes that are waiting first, or it may cut a scan short. |
 | `flush()` | Returns the held strokes at once, for the end of the stream. |
 
 Times are Durations from any fixed start, on a clock that doesn't go back. Events are lent from the
@@ -70,54 +71,91 @@ the layouts the whole of it types the prefix, the digits and that ending key. Th
 be a GS1 check digit, as on an EAN code, and is part of the tag's number. `tags.check_digit` works
 it out. The scan's `enter` field has the press of its ending key, whether that's Enter or Tab.
 
+**Typing during a scan.** A scanner taps its keys, and a person's stay down longer. A press is a
+*tap* if its key's next stroke is a release that comes before the next press of Enter or Tab, and
+less than `max_gap` after the press. For a Shift, that time doesn't matter. Any other press is *a
+person's*, apart from Enter and Tab. With `allow_typing`, a burst that isn't a scan as it stands is
+judged again without the person's presses and their releases.
+- A person's press neither joins two bursts nor counts toward a scan's time, and their Shift doesn't
+  affect the reading. Their strokes inside a scan do count toward the buffer's 128.
+- Taps are never left out, so `WATERSKI-12345670` isn't a ski.
+- A person's presses are passed on, each in its place among the scan's events. They never take the
+  scanner's swallowed Shift, so an `a` that's typed while only that Shift is down stays small.
+
 **An extra Enter.** A scan is reported as soon as its ending key goes down. If the very next press
 is Enter, and comes less than `max_gap` after that one, it's swallowed as part of the scan.
-Releases, `advance` and `flush` in between make no difference, but any other press does, even of a
-Shift. A scan takes only one such Enter, and never a further Tab. The stream can't say who pressed
-that Enter, so a person's is swallowed too if it comes at that moment, and they have to press it
-again.
+Releases, `advance` and `flush` in between make no difference, and with `allow_typing` nor do a
+person's presses. Any other press does, even of a Shift. A scan takes only one such Enter, and never
+a further Tab. The stream can't say who pressed that Enter, so a person's is swallowed too if it
+comes at that moment, and they have to press it again.
 
 | Setting | Default | Meaning |
 |-|-|-|
 | `format.prefix` | `"SKI-"` | Up to 8 printable ASCII characters, in either case. It may be empty. |
 | `format.digits` | 8 | From 2 to 18, with the check digit. |
 | `layouts` | `[:us, :german, :french, :czech, :dvorak]` | The layouts to try, in order. Put the computer's own first, and scans that keep reporting another show that the scanner is set wrongly. |
-| `max_gap` | 30ms | Also how long a lone key waits, if it could start a tag, as Shift and S can. Other keys don't wait. |
+| `max_gap` | 30ms | Also how long a lone key waits, if it could start a tag, as Shift and S can. Other keys don't wait, unless they're behind one that does. |
 | `max_hold` | 500ms | The longest that any stroke is held. |
+| `allow_typing` | true | Whether a scan is read even if a person presses keys during it, or just before it. |
 
 **Another barcode can be taken for a tag,** if it spells one on any listed layout. With the default
 layouts, `SKI/12345670` from a US scanner is read as tag 12345670, since the US `/` key is the
 German `-`. To avoid that, list only the layouts that your scanners are set to, as in
 `Filter.new(Settings { layouts: [:us] })`. For this barcode, it's enough to leave out `:german`.
 
-**A person's key can spoil a scan.** A key that's pressed during a scan, or less than `max_gap`
-before it, is part of the same burst. There's then no scan, and the whole tag is passed on as
-typing, with its ending. An Enter or a Tab just before the scan does no harm, and a Shift spoils it
-only if the burst then spells no tag.
+**A person's key can still spoil a scan,** since the stream can't say who pressed it. There's then
+no scan, and the whole tag is passed on as typing, with its ending.
+- A person's Enter or Tab during a scan ends the burst. One just before it does no harm.
+- A very quick key is a tap, which spoils a scan if it's pressed during it, or less than `max_gap`
+  before it. So is the last repeat of a key that's held, if the key comes up within `max_gap` of it.
+- A Shift that comes up during a scan is a tap too, and is read as the scanner's. If the burst still
+  spells a tag, that Shift is swallowed, and a letter that was typed with it comes out small.
+- With `allow_typing` off, any key that's pressed during a scan, or less than `max_gap` before it,
+  spoils it. A Shift does so only if the burst then spells no tag.
+
+**A scanner's key that stays down can be taken for a person's.** That's one that's down for
+`max_gap`, or still down at the ending key. Such a scanner's tags are read as long as nobody types
+over them, and may not be otherwise. A longer barcode from it can be read as a tag, if leaving out
+those keys makes one. Turn `allow_typing` off to rule that out.
 
 ## What's proved
 For any settings, bytes and times, and whether a scan ends with Enter or Tab:
 - Each stroke comes out as exactly one event, in its original order.
-- A press is kept from the application only as part of a scan. None of a scan's presses is passed
-  on, apart from a Shift that's still down at its ending key, which may be a typist's.
+- A press is kept from the application only as part of a scan. A scan of a whole burst takes all of
+  its presses, apart from a Shift that's still down at its ending key, which may be a typist's. A
+  scan that's typed over takes just its taps and its ending key.
 - An extra Enter, as described above, is always swallowed at once, whatever releases and calls come
-  between it and its scan. It's the only press that a scan takes after its ending key.
+  between it and its scan. So it is after a person's presses, with `allow_typing`, unless the clock
+  goes back or they spell a tag that it ends. It's the only press that a scan takes after its ending
+  key.
 - An Enter or a Tab that isn't part of a scan is passed on at once.
-- Each key that's passed on finds the same Shifts down as it would have without the filter.
+- Each key that's passed on finds the same Shifts down as it would have without the filter. The one
+  exception needs `allow_typing`: a key that's typed during a scan misses a Shift that the scan
+  swallows.
 - A release is kept back just if its key's last stroke was a scan's press, and the application
   doesn't have that key down. So no key is left stuck, and a scan's releases stay out of the field,
   unless a typist has the same key down.
-- A scan is a whole burst, and never the tail of a longer one. It's fast, and its strokes type a
-  valid tag with the number that it reports. Its layout is the first listed one that fits.
+- A scan is a whole burst, and never the tail of a longer one. With `allow_typing`, it may instead
+  be a burst's last taps, with no other tap less than `max_gap` before them. Either way its own
+  strokes are fast, and type a valid tag with the number that it reports. Its layout is the first
+  listed one that fits.
 - A clean scan is always recognized, with its own number, on any listed layout and whatever came
   before. A scan is clean if it's a burst of its own, has at most 128 strokes, takes less than
   `max_hold` and types a tag. The caller may `advance` as often as it likes on the way, but mustn't
   `flush`, or advance past the time of the next stroke.
+- With `allow_typing`, so is a scan that starts with a tap and is clean once a person's presses are
+  left out, on the same terms. It has to fit the buffer with their strokes, have its times in order,
+  and have no tap less than `max_gap` before it. If the person pressed only Shifts, and the burst is
+  a tag with those too, it's that scan instead.
 - After `feed`, strokes are held only if they're a whole burst that's still fast, and is the start
-  of a tag on a listed layout. So a key that can't start a tag doesn't wait, and a burst comes out
-  at its first wrong character, which may be the check digit.
-- `deadline` is `max_hold` after the first held stroke or `max_gap` after the last press, whichever
-  is sooner. `advance` passes on all that's held from then on, and nothing before. After `feed` or
+  of a tag on a listed layout. With `allow_typing`, they're also held if the keys that are down
+  could still come up so as to make the first of them start a scan. So a key that can't start a tag
+  doesn't wait if nothing is held, and a burst comes out at its first wrong character, which may be
+  the check digit. With `allow_typing`, that's once the wrong key turns out to be a tap.
+- For a whole burst, `deadline` is `max_hold` after the first held stroke or `max_gap` after the
+  last press, whichever is sooner. Otherwise it's the moment from which the first held stroke can't
+  be a scan's. `advance` passes on nothing before that. From then on it passes on all that's held,
+  or with `allow_typing`, all up to a stroke that could still start a scan. After `feed` or
   `advance` at some time, no stroke as old as `max_hold` is still held.
 - `feed`, `advance` and `flush` never panic, allocate or loop forever.
 
@@ -125,13 +163,16 @@ For any settings, bytes and times, and whether a scan ends with Enter or Tab:
 - The stream doesn't say who pressed a key. If a typist holds the Shift that the scanner uses, the
   scanner's release ends it, as it would without the filter, and their next letters are small.
 - "Types" means by the tables in layouts.stet. All that's proved of those is that just Enter types
-  a newline and just Tab a tab, with or without Shift, and that each digit is on the same key in
-  every layout.
+  a newline and just Tab a tab, with or without Shift, that each digit is on the same key in every
+  layout, and that no two keys of a layout type the same ASCII character.
 - "The start of a tag" is about the characters so far. It doesn't say that the rest would fit in the
   buffer, or that the layout has keys for the rest of the prefix.
-- The rules about a clean scan and its extra Enter, in proved.stet, are proved through the public
-  calls themselves. The other claims about a call's events are on the private functions that the
-  three calls wrap.
+- The claims leave out a person's presses but keep their releases, and say whose a press is by the
+  rule above. That a person who holds each key for `max_gap` leaves a clean scan clean is only
+  tested.
+- The rules about a clean scan, typed over or not, and an extra Enter with no press before it, are
+  in proved.stet, and are proved through the public calls themselves. The other claims about a
+  call's events are on the private functions that the three calls wrap.
 
 ## What's only tested
 - The layouts' tables. Every cell is compared with X11's layouts, which tests/xkb has a copy of,
@@ -139,8 +180,13 @@ For any settings, bytes and times, and whether a scan ends with Enter or Tab:
   is scanned as a prefix, on each layout that has it. No real scanner has been tried.
 - The two-line public calls, and the whole filter again. The tests compare it with a plain version,
   both for which events come out and for when, on streams in which a typist and a scanner overlap
-  and the clock is set back.
+  and the clock is set back, with `allow_typing` on and off.
+- That typing over a scan that's all taps, with keys that are held for `max_gap` or longer and
+  aren't Shift, Enter, Tab or the tag's own, changes none of the scan's events and gives the form
+  just those keys.
 - The default settings, the codes of Space and the Shifts, `Stroke.press`, `Stroke.release`,
   `Format.label` and `playback`.
 
-bench/main.stet times ten million strokes of each of four kinds. They take about 15 to 35 ns each.
+bench/main.stet times ten million strokes of each of five kinds. Typing and clean scans take about
+20 to 35 ns a stroke, a wrong check digit 80, and a scan that's typed over 270. The slowest call
+that was found takes about 1 ms, with over 100 keys down at once.

@@ -37,7 +37,7 @@ fn main() {
   var filter = Filter.new(), filtered = NameField {}, unfiltered = NameField {}
   for stroke in stream {
     // A real driver waits for the next stroke or the deadline, whichever comes first.
-    if filter.deadline() is some(deadline) and deadline < stroke.at {
+    while filter.deadline() is some(deadline) and deadline < stroke.at {
       for event in filter.advance(deadline) { handle(event, deadline, edit filtered) }
     }
 

@@ -181,3 +181,17 @@ test "an Enter that ends a scan of its own isn't the extra one, even if no key w
   out = run(scanner("17\n") + presses, settings)
   expect scans(out) == [(17, :us), (24, :us)] and typed(out).is_empty()
 }
+
+test "a Shift that comes up before the ending key is a tap, whoever pressed it" {
+  // The scan's hyphen goes down at 124ms, and can't have a Shift.
+  capital = merged(keypress(right_shift, 90ms, each(110ms, 150ms)), keypress(a, 95ms, 200ms))
+  strokes = merged(the_scan(), capital)
+  expected = if capital[2].at == 110ms { keypress(a, 95ms, 200ms) } else { strokes }
+  expect typed(run(strokes)) == expected
+}
+
+test "a scanner's key that stays down is taken for a person's" {
+  stuck = keypress(0x09, 159ms, 161ms)
+  out = run(merged(the_scan(), stuck))
+  expect scans(out) == [(73513537, :us)] and typed(out) == stuck
+}
