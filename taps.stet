@@ -214,11 +214,6 @@ proof fn taps_are_remembered(before: [Stroke], later: [Stroke], at: Duration, ma
     taps_are_remembered(rest, [last] + later, at, max_gap)
     prove tap_across(rest, last.key(), [last] + later, max_gap)
       == tap_across(rest, last.key(), [last], max_gap)
-    prove every key: Key {
-      if key != last.key() {
-        tap_across(rest, key, [last] + later, max_gap) == tap_across(before, key, later, max_gap)
-      }
-    }
   }
 }
 

@@ -267,7 +267,6 @@ proof fn a_guess_is_possible(
   picks = guess.picks(strokes, layout, settings)
   takes_what_is_picked(guess, strokes, picks, strokes.size, layout, settings)
   last_pick_is_last_press(strokes, picks, strokes.size)
-  prove is_possible(strokes, picks, now, settings.max_gap)
 }
 
 // Each way is matched by a guess.
@@ -590,7 +589,6 @@ pub proof fn a_scan_starts_with_a_fit(strokes: [Stroke], now: Duration, settings
   claim if could_start_scan(strokes, now, settings) { could_be_scan([strokes[0]], settings) }
 
   if strokes.size > 0 {
-    prove strokes[..strokes.size] == strokes and strokes[..1] == [strokes[0]]
     prove every picks: [Bool] {
       every layout in settings.layouts {
         if could_be_taps(strokes, picks, now, layout, settings) {
