@@ -21,6 +21,8 @@ None.
     over it, within the buffer, and holds each key for `max_gap` or longer. The form gets just that
     person's keys. This needn't cover Shift, Enter, Tab or the tag's own keys.
 11. A burst that's a scan with `allow_typing` off is the same scan with it on.
+12. After a change of format, a clean scan of the new format gives its own number, whatever formats
+    the filter had before.
 
 ## Other rules
 - A tag is a prefix and a fixed count of digits, the last of which is a GS1 check digit. One with no
@@ -57,3 +59,11 @@ None.
   and what was held is passed on, but `advance` alone waits for the old deadline. An Enter that's
   timed before a scan's ending key isn't part of that scan, and nor is one in a later burst than the
   first press after the scan. A scan that's typed over needs all of its strokes' times in order.
+- After `set_format`, the filter reads the keyboard as a new one with that format would, except where
+  that would break rules 1, 3 or 4. Those are the next three lines.
+- Strokes that are held at a change are judged again by the new format, at the time of the last of
+  them. Those that could still be a scan's stay held, and the rest are passed on. So setting the
+  format that the filter has already changes nothing, even during a scan.
+- A change doesn't end a burst. What came before it spoils a scan just as it would without the
+  change, and a tag whose first strokes were passed on under the old format is typing.
+- A scan that was reported before a change still takes its last releases and its extra Enter.
