@@ -46,8 +46,18 @@ pub fn Reading.extended(self, burst: [Stroke], format: Format, layouts: [Layout]
   }
 
   if @after(burst[burst.size - 1], format, layouts[@choice]) is some(next) { return next }
-  for choice in @choice + 1..layouts.size {
-    if read_all(burst, format, layouts[choice], choice) is some(other) { return other }
+  read_on_first_fit(burst, format, layouts, from: @choice + 1)
+}
+
+// Reads the whole burst on the first layout that it fits, of those at `from` or later.
+pub fn read_on_first_fit(
+  burst: [Stroke],
+  format: Format,
+  layouts: [Layout],
+  from: Size = 0,
+) -> Reading? {
+  for choice in from..layouts.size {
+    if read_all(burst, format, layouts[choice], choice) is some(reading) { return reading }
   }
 
   none

@@ -31,6 +31,7 @@ pub fn ends_burst(stroke: Stroke) -> Bool { stroke.byte == enter or stroke.byte 
 // straight after a tap is only the tail of something longer.
 pub type PassedOn {
   pub readonly max_gap: Duration,
+  pub readonly is_empty: Bool,
   // When the latest tap went down.
   pub readonly last_tap: Duration?,
   // The keys that are still down, and so may yet be taps.
@@ -38,6 +39,7 @@ pub type PassedOn {
   pressed_at: [Duration; key_count],
   pub readonly strokes: ProofOnly<List<Stroke>>,
 }
+  claim @is_empty == (@strokes.size == 0)
   claim @last_tap == last_tap_in(@strokes, @max_gap)
   claim every key: Key {
     down_since(@strokes, key) == if @is_down[key] { @pressed_at[key] } else { none }
@@ -48,6 +50,7 @@ pub fn PassedOn.new(max_gap: Duration) -> PassedOn {
 
   PassedOn {
     max_gap,
+    is_empty: true,
     last_tap: none,
     is_down: [false; key_count],
     pressed_at: [0s; key_count],
@@ -58,6 +61,7 @@ pub fn PassedOn.new(max_gap: Duration) -> PassedOn {
 pub fn PassedOn.start_burst(edit self) {
   claim @strokes.size == 0 and @max_gap == old @max_gap
 
+  @is_empty = true
   @last_tap = none
   @is_down = [false; key_count]
   @strokes = proof_only([])
@@ -66,6 +70,7 @@ pub fn PassedOn.start_burst(edit self) {
 pub fn PassedOn.add(edit self, stroke: Stroke) {
   claim @strokes == old @strokes + [stroke] and @max_gap == old @max_gap
 
+  @is_empty = false
   if @tap_released_by(stroke.key(), [stroke]) is some(at) { @last_tap = max(at, @last_tap else at) }
   @is_down[stroke.key()] = stroke.is_press()
   @pressed_at[stroke.key()] = stroke.at

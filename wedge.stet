@@ -25,7 +25,7 @@ import ./guesses { a_scan_starts_with_a_fit, a_start_is_recent, could_start_scan
 import ./keys
 import ./layouts
 import ./queue { Queue }
-import ./reading { Reading, a_misfit_is_final, fits, fits_none, text_of }
+import ./reading { Reading, a_misfit_is_final, fits, fits_none, read_on_first_fit, text_of }
 import ./tags
 import ./taps { PassedOn, ends_burst }
 import ./typing {
@@ -144,6 +144,13 @@ pub fn Filter.flush(edit self) -> edit [Event] {
   @queue.events()
 }
 
+// Looks for tags of this format from now on, and passes on the held strokes that can't be part of
+// one. The burst that's under way goes on, and the last scan still takes its extra Enter.
+pub fn Filter.set_format(edit self, take format: Format) -> edit [Event] {
+  @on_format(format)
+  @queue.events()
+}
+
 // Returns when to call `advance` if no stroke comes first, or none if nothing is held.
 pub fn Filter.deadline(self) -> Duration? {
   claim (result is none) == @held().is_empty()
@@ -171,7 +178,7 @@ pub fn Filter.deadline(self) -> Duration? {
 // Returns the strokes that have no event yet, oldest first.
 pub fn Filter.held(self) -> [Stroke] { @queue.held() }
 
-// A function that lends its buffer can't have claims, so these three do the work and have them.
+// A function that lends its buffer can't have claims, so these four do the work and have them.
 
 fn Filter.on_stroke(edit self, stroke: Stroke) {
   spec strokes = old @held() + [stroke]
@@ -353,6 +360,23 @@ fn Filter.on_flush(edit self) {
 
   @queue.forget_events()
   @pass_on_all()
+}
+
+fn Filter.on_format(edit self, take format: Format) {
+  @queue.forget_events()
+  @settings.format = format
+
+  // What's held is judged again, as it would have been when the last of it came.
+  last = @queue.held().last() else return
+  if @passed.is_empty
+      and read_on_first_fit(@queue.held(), @settings.format, @settings.layouts) is some(reading) {
+    @reason = :burst(reading)
+    return
+  }
+
+  (count, deadline) = skip_typing(edit @passed, @queue.held(), 0, last.at, @settings)
+  @queue.pass_on(count)
+  if deadline is some(until) { @reason = :taps(until) }
 }
 
 fn Filter.pass_on_all(edit self) {
