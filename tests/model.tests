@@ -127,9 +127,14 @@ fn last_taps(strokes: [Stroke], settings: Settings) -> List<Int> {
 fn is_in_order(strokes: [Stroke]) -> Bool { strokes.is_sorted_by(stroke => stroke.at) }
 
 // Returns the scan that the last stroke ends, and the positions of the strokes that it takes.
-// `start` is where that stroke's burst starts.
-fn plain_scan_at_end(strokes: [Stroke], start: Int, settings: Settings) -> (Scan, List<Int>)? {
-  if plain_scan(strokes[start..], settings) is some(scan) {
+// `start` is where that stroke's burst starts, and no scan starts before `out`.
+fn plain_scan_at_end(
+  strokes: [Stroke],
+  start: Int,
+  out: Int,
+  settings: Settings,
+) -> (Scan, List<Int>)? {
+  if out <= start and plain_scan(strokes[start..], settings) is some(scan) {
     // A Shift that's still down is the application's.
     taken = List
       .filled_by(strokes.size - start, i => start + i)
@@ -146,7 +151,7 @@ fn plain_scan_at_end(strokes: [Stroke], start: Int, settings: Settings) -> (Scan
   from = if is_in_order(strokes) { 0 } else { start }
   taken = last_taps(strokes[from..], settings).map(i => from + i)
   whole = strokes[taken[0]..]
-  if not is_short(whole, settings) or not is_in_order(whole) { return none }
+  if taken[0] < out or not is_short(whole, settings) or not is_in_order(whole) { return none }
   (try plain_scan(taken.map(i => strokes[i]), settings), taken)
 }
 
@@ -164,13 +169,22 @@ fn plain_extra_enter(strokes: [Stroke], starts: [Int?], end: Int, settings: Sett
   none
 }
 
+// The format as a stroke comes, and how many of the stream's strokes it's too late to scan.
+data Step { format: Format, out: Int }
+
 fn plain_events(strokes: [Stroke], settings: Settings) -> List<Event> {
+  steps = List.filled(strokes.size, Step { format: settings.format, out: 0 })
+  plain_events_in_steps(strokes, steps, settings)
+}
+
+fn plain_events_in_steps(strokes: [Stroke], steps: [Step], first: Settings) -> List<Event> {
   var events = strokes.map(stroke => Event.typed(stroke))
-  starts = plain_starts(strokes, settings)
+  starts = plain_starts(strokes, first)
   for i, stroke in strokes {
     start = starts[i] else continue
-    if stroke.byte is 0x41 | 0x44
-        and plain_scan_at_end(strokes[..i + 1], start, settings) is some((scan, taken)) {
+    if stroke.byte is not 0x41 | 0x44 { continue }
+    settings = Settings { ..first, format: steps[i].format }
+    if plain_scan_at_end(strokes[..i + 1], start, steps[i].out, settings) is some((scan, taken)) {
       for j in taken {
         if strokes[j].byte < 0x80 { events[j] = :swallowed(strokes[j]) }
       }
@@ -362,6 +376,7 @@ test "without typing, a stroke comes out as soon as its burst can't be a tag" (s
 // `now`. It lets each set of the keys that are down come up at that moment, and then presses Enter.
 fn plain_passed(burst: [Stroke], from: Int, now: Duration, settings: Settings) -> Int {
   if from == 0 and plain_deadline(burst, settings) is some(deadline) and now < deadline { return 0 }
+  if not settings.allow_typing { return burst.size }
 
   var down = List<u8>()
   for stroke in burst {
@@ -390,6 +405,22 @@ fn plain_passed(burst: [Stroke], from: Int, now: Duration, settings: Settings) -
   first
 }
 
+// Checks on a copy of the filter what would happen if the stream went quiet, once `from` of the
+// burst's strokes have been passed on.
+fn check_deadlines(filter: Filter, burst: [Stroke], from: Int, settings: Settings) {
+  var quiet = copy filter, passed = from
+  while quiet.deadline() is some(deadline) {
+    expect quiet.advance(deadline - 1us).is_empty()
+    expect plain_passed(burst, passed, deadline - 1us, settings) == passed
+
+    later = plain_passed(burst, passed, deadline, settings)
+    expect later > passed and quiet.advance(deadline).size == later - passed
+    passed = later
+  }
+
+  expect passed == burst.size
+}
+
 test "with typing, a stroke comes out as soon as it can't be a scan's, and no sooner" (seed: u64) {
   var rng = random.new(seed)
   settings = random_settings(edit rng, allow_typing: true)
@@ -408,18 +439,108 @@ test "with typing, a stroke comes out as soon as it can't be a scan's, and no so
     burst = strokes[start..i + 1]
     expect out - start == plain_passed(burst, max(before - start, 0), stroke.at, settings)
 
-    // A copy of the filter shows what would happen if the stream went quiet here.
-    var quiet = copy filter, passed = out - start
-    while quiet.deadline() is some(deadline) {
-      expect quiet.advance(deadline - 1us).is_empty()
-      expect plain_passed(burst, passed, deadline - 1us, settings) == passed
+    check_deadlines(filter, burst, out - start, settings)
+  }
+}
 
-      later = plain_passed(burst, passed, deadline, settings)
-      expect later > passed and quiet.advance(deadline).size == later - passed
-      passed = later
+// The stream's own format, and others that agree with it for a long way, for a while or by chance.
+fn random_format(edit rng: random.Rng, own: Format) -> Format {
+  match rng.below(5) {
+    0 => Format { ..own, digits: rng.between(2, 18) }
+    1 => Format { ..own, prefix: own.prefix[..rng.below(own.prefix.size + 1)] }
+    2 => Format { ..own, prefix: random_prefix(edit rng) }
+    else => own
+  }
+}
+
+// Changes the format at random as it feeds a stream, and checks each call and each event against
+// the plain version. Returns how many scans had strokes held across a change to another format.
+fn check_changes(edit rng: random.Rng, allow_typing: Bool) -> Int {
+  first = random_settings(edit rng, allow_typing)
+  strokes = random_stream(edit rng, first.format)
+  starts = plain_starts(strokes, first)
+  var filter = Filter.new(first), settings = copy first
+  var events = List<Event>(), steps = List<Step>(), changed_at = 0, scans_across = 0
+  for i, stroke in strokes {
+    before = events.size
+    steps.push(Step { format: settings.format, out: before })
+    events.extend(filter.feed(stroke))
+    scans_across += Int(events[before..].last() is some(:scan(_)) and before < changed_at)
+
+    is_over = starts[i] is none or stroke.byte is 0x41 | 0x44
+    start = if is_over { i + 1 } else { starts[i] else i }
+    burst = strokes[start..i + 1]
+    var passed = if is_over {
+      0
+    } else {
+      plain_passed(burst, max(before - start, 0), stroke.at, settings)
     }
 
-    expect passed == burst.size
+    expect events.size == start + passed
+
+    // The timer may go off before the change.
+    if filter.deadline() is some(deadline)
+        and deadline <= (strokes.get(i + 1)?.at else deadline)
+        and rng.chance(0.5) {
+      events.extend(filter.advance(deadline))
+      passed = plain_passed(burst, passed, deadline, settings)
+    }
+
+    while rng.chance(if settings.format == first.format { 0.05 } else { 0.3 }) {
+      format = random_format(edit rng, first.format)
+      if format != settings.format { changed_at = i + 1 }
+      settings.format = format
+      events.extend(filter.set_format(settings.format))
+      if not is_over { passed = plain_passed(burst, passed, stroke.at, settings) }
+      expect events.size == start + passed and filter.settings == settings
+      check_deadlines(filter, burst, passed, settings)
+    }
+  }
+
+  events.extend(filter.flush())
+  expect events == plain_events_in_steps(strokes, steps, first)
+  scans_across
+}
+
+test "the filter agrees with the plain version however its format is changed" (seed: u64) {
+  var rng = random.new(seed)
+  _ = check_changes(edit rng, allow_typing: each(false, true))
+}
+
+test "the random changes come during scans too" {
+  var rng = random.new(1), scans_across = 0
+  for _ in 0..60 { scans_across += check_changes(edit rng, allow_typing: true) }
+  expect scans_across > 10
+}
+
+test "setting the same format changes no event and no deadline, whenever it's done" (seed: u64) {
+  var rng = random.new(seed)
+  settings = random_settings(edit rng, allow_typing: each(false, true))
+  var filter = Filter.new(settings), unchanged = Filter.new(settings)
+  for stroke in random_stream(edit rng, settings.format) {
+    if filter.deadline() is some(deadline) and deadline <= stroke.at {
+      expect filter.advance(deadline) == unchanged.advance(deadline)
+      expect filter.set_format(filter.settings.format).is_empty()
+    }
+
+    expect filter.feed(stroke) == unchanged.feed(stroke)
+    expect filter.set_format(filter.settings.format).is_empty()
+    expect filter.deadline() == unchanged.deadline()
+  }
+}
+
+test "once the keys are up and have been quiet, a changed filter is like a new one" (seed: u64) {
+  var rng = random.new(seed)
+  first = random_settings(edit rng, allow_typing: each(false, true))
+  settings = Settings { ..first, format: random_format(edit rng, first.format) }
+  var filter = Filter.new(first), fresh = Filter.new(settings)
+  history = random_stream(edit rng, first.format)
+  for stroke in history[..rng.below(history.size)] { _ = filter.feed(stroke) }
+  _ = filter.set_format(settings.format)
+  for key in 0..128 { _ = filter.feed(Stroke.release(u8(key), 1m)) }
+  for stroke in random_stream(edit rng, settings.format) {
+    later = Stroke { ..stroke, at: stroke.at + 2m }
+    expect filter.feed(later) == fresh.feed(later) and filter.deadline() == fresh.deadline()
   }
 }
 
@@ -551,7 +672,7 @@ test "with typing, a key misses only a Shift of the scan that it's typed into" (
   }
 }
 
-type Call = feed(Stroke) | advance(Duration) | flush
+type Call = feed(Stroke) | advance(Duration) | flush | set_format(Format)
 
 test "any calls, at times in any order, lose no stroke" (settings: Settings, calls: List<Call>) {
   var filter = Filter.new(settings), fed = List<Stroke>(), events = List<Event>()
@@ -563,6 +684,7 @@ test "any calls, at times in any order, lose no stroke" (settings: Settings, cal
       }
       :advance(now) => events.extend(filter.advance(now))
       :flush => events.extend(filter.flush())
+      :set_format(format) => events.extend(filter.set_format(format))
     }
 
     expect events.map(event => event.stroke()) + filter.held() == fed
