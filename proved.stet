@@ -74,6 +74,30 @@ pub fn feed_clean_scan(
   events
 }
 
+// After a change of format, a clean scan of the new one gives its own number, whatever formats and
+// strokes the filter had before.
+pub fn feed_scan_of_new_format(
+  edit filter: Filter,
+  format: Format,
+  strokes: [Stroke],
+  ticks: [List<Duration>],
+  layout: Layout,
+  number: Int,
+) -> List<Event> {
+  proved require is_clean_scan(strokes, Settings { ..filter.settings, format }, layout, number)
+  proved require not goes_on(filter.burst, strokes[0].at, filter.settings.max_gap)
+  proved require ticks.size == strokes.size - 1 and every i, times in ticks {
+    every now in times { now <= strokes[i + 1].at }
+  }
+
+  claim comes_out_in_order(strokes, result, filter.held()) and is_one_scan(result)
+  claim result.last() is some(:scan(scan)) and scan.number == number
+  claim filter.settings == Settings { ..old filter.settings, format }
+
+  _ = filter.set_format(format)
+  feed_clean_scan(edit filter, strokes, ticks, layout, number)
+}
+
 // With typing, strokes that are a clean scan without a person's presses are always recognized too,
 // whatever keys the person pressed before or during them. The scan takes just their taps.
 pub fn feed_typed_over_scan(
@@ -167,7 +191,7 @@ pub fn feed_typed_over_scan(
 }
 
 // A call that presses no key.
-pub type QuietCall = release(Key, Duration) | advance(Duration) | flush
+pub type QuietCall = release(Key, Duration) | advance(Duration) | flush | set_format(Format)
 
 // An Enter that comes straight after a scan never reaches the form, whatever keys come up between
 // them and whatever else the driver calls. Returns the events for that Enter.
@@ -181,11 +205,13 @@ pub fn feed_extra_enter(edit filter: Filter, calls: [QuietCall], at: Duration) -
 
   for call in calls {
     invariant filter.open_scan_end() == (old filter).open_scan_end()
+    invariant filter.settings.max_gap == old filter.settings.max_gap
 
     match call {
       :release(key, now) => _ = filter.feed(Stroke.release(key, now))
       :advance(now) => _ = filter.advance(now)
       :flush => _ = filter.flush()
+      :set_format(format) => _ = filter.set_format(format)
     }
   }
 

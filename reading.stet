@@ -1,6 +1,6 @@
 // Reads a burst of keystrokes as a tag, and finds a layout on which it is one.
 
-import ./bursts { has_ended }
+import ./bursts { has_ended, is_ending }
 import ./keys { Key, Stroke, left_shift, right_shift }
 import ./layouts { Layout }
 import ./tags { Format, Progress }
@@ -150,6 +150,17 @@ pub proof fn an_ending_completes(
 
   claim reading.progress.is_complete
     and format.is_tag(text_of(strokes, layout), reading.progress.number)
+}
+
+// Only an ending key types a tag's last character.
+pub proof fn only_an_ending_types_one(strokes: [Stroke], layout: Layout) {
+  require every stroke in strokes { not is_ending(stroke) }
+
+  claim every char in text_of(strokes, layout) { char is not '\n' | '\t' }
+
+  if strokes.size > 0 {
+    only_an_ending_types_one(strokes[..strokes.size - 1], layout)
+  }
 }
 
 // Trying another layout can't turn one ski's tag into another's.

@@ -70,11 +70,11 @@ pub fn PassedOn.start_burst(edit self) {
 pub fn PassedOn.add(edit self, stroke: Stroke) {
   claim @strokes == old @strokes + [stroke] and @max_gap == old @max_gap
 
-  @is_empty = false
   if @tap_released_by(stroke.key(), [stroke]) is some(at) { @last_tap = max(at, @last_tap else at) }
   @is_down[stroke.key()] = stroke.is_press()
   @pressed_at[stroke.key()] = stroke.at
   if ends_burst(stroke) { @is_down = [false; key_count] }
+  @is_empty = false
   @strokes = proof_only(@strokes + [stroke])
 }
 

@@ -25,7 +25,9 @@ import ./guesses { a_scan_starts_with_a_fit, a_start_is_recent, could_start_scan
 import ./keys
 import ./layouts
 import ./queue { Queue }
-import ./reading { Reading, a_misfit_is_final, fits, fits_none, read_on_first_fit, text_of }
+import ./reading {
+  Reading, a_misfit_is_final, fits, fits_none, only_an_ending_types_one, read_on_first_fit, text_of,
+}
 import ./tags
 import ./taps { PassedOn, ends_burst }
 import ./typing {
@@ -90,6 +92,9 @@ pub type Filter {
   claim if @held().first() is some(first) {
     first.is_press() and @last_press == last_press_in(@held())
   }
+
+  // A burst that's all held is fast, whichever the reason.
+  claim if not @held().is_empty() and @held() == @burst { is_fast(@held(), @settings) }
 
   // What's held is a whole burst, is fast, and is the start of a tag.
   claim if not @held().is_empty() and @reason is :burst(reading) {
@@ -363,6 +368,29 @@ fn Filter.on_flush(edit self) {
 }
 
 fn Filter.on_format(edit self, take format: Format) {
+  claim @settings == Settings { ..old @settings, format: old format }
+  claim comes_out_in_order(old @held(), @queue.events(), @held())
+  claim types_every_press(@queue.events())
+  claim @queue.sent() == old @queue.sent() + @queue.events()
+  claim @burst == old @burst and @scan_end == old @scan_end
+
+  // What could be a scan of the new format stays held, and nothing else does.
+  claim if old @held() == @burst and could_be_scan(@burst, @settings) { @held() == @burst }
+  claim if (old @held()).last() is some(last) {
+    (@held().is_empty() or @holds_a_start(last.at))
+      and every start in (old self).held_from()..@held_from() {
+        not could_be_typed_over(@burst, start, last.at, @settings)
+      }
+  }
+
+  // Setting the same format can't cut a scan short, or keep a key waiting.
+  claim if @settings == old @settings {
+    @held() == old @held() and @deadline() == (old self).deadline()
+  }
+
+  claim never allocates
+  claim terminates
+
   @queue.forget_events()
   @settings.format = format
 
@@ -370,11 +398,13 @@ fn Filter.on_format(edit self, take format: Format) {
   last = @queue.held().last() else return
   if @passed.is_empty
       and read_on_first_fit(@queue.held(), @settings.format, @settings.layouts) is some(reading) {
+    proof only_an_ending_types_one(@queue.held(), @settings.layouts[reading.choice])
     @reason = :burst(reading)
     return
   }
 
   (count, deadline) = skip_typing(edit @passed, @queue.held(), 0, last.at, @settings)
+  proof the_last_press_is_kept(@queue.held(), count)
   @queue.pass_on(count)
   if deadline is some(until) { @reason = :taps(until) }
 }
