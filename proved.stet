@@ -165,6 +165,10 @@ pub fn feed_typed_over_scan(
       invariant filter.burst == burst[..size + 1] and filter.held().size > i
 
       proof each_start_could_be_typed_over(burst, earlier.size, size + 1, now, settings)
+
+      // A tick that's timed before the last stroke comes before any deadline.
+      prove filter.held().last() == strokes[i]
+      prove filter.deadline() is some(deadline) and strokes[i].at < deadline
       _ = filter.advance(now)
     }
   }
