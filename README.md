@@ -56,6 +56,7 @@ demo/main.stet shows a name field with and without the filter. Build it with
 | `deadline()` | Says when to call `advance`, or returns none if nothing is held. |
 | `advance(now)` | Returns the held strokes whose deadline has come. Later ones may stay held, so ask for the deadline again. Feed any strokes that are waiting first, or it may cut a scan short. |
 | `flush()` | Returns the held strokes at once, for the end of the stream. |
+| `set_format(format)` | Looks for tags of this format from now on, and returns the held strokes that can't be part of one. Others may stay held, so ask for the deadline again. |
 
 Times are Durations from any fixed start, on a clock that doesn't go back. Events are lent from the
 filter's own buffer, so they last until the next call.
@@ -98,6 +99,27 @@ comes at that moment, and they have to press it again.
 | `max_hold` | 500ms | The longest that any stroke is held. |
 | `allow_typing` | true | Whether a scan is read even if a person presses keys during it, or just before it. |
 
+**Changing the format.** `set_format` takes effect at once, and leaves the other settings as they
+were. A tag that fits only the old format is then ordinary typing. To call it as you handle a scan,
+loop over a copy of the events, since it reuses their buffer:
+
+```stet
+for event in copy filter.feed(stroke) {
+  handle(event)
+  if event is :scan(_) {
+    for ready in filter.set_format(Format { prefix: "BOOT-", digits: 6 }) { handle(ready) }
+  }
+}
+```
+
+The filter then reads the keyboard as a new one would, except that it finishes what's under way.
+- A scan that was just reported still takes its last releases and its extra Enter.
+- Held strokes are judged again by the new format, and stay held if they could still be a scan's. So
+  setting the same format changes nothing, even during a scan. The call has no clock, so the new
+  deadline may have passed already.
+- A change doesn't end a burst, so `SNOWBOOT-123457` isn't a boot, wherever the change comes. A tag
+  whose first strokes were passed on before the change is all passed on.
+
 **Another barcode can be taken for a tag,** if it spells one on any listed layout. With the default
 layouts, `SKI/12345670` from a US scanner is read as tag 12345670, since the US `/` key is the
 German `-`. To avoid that, list only the layouts that your scanners are set to, as in
@@ -119,7 +141,7 @@ over them, and may not be otherwise. A longer barcode from it can be read as a t
 those keys makes one. Turn `allow_typing` off to rule that out.
 
 ## What's proved
-For any settings, bytes and times, and whether a scan ends with Enter or Tab:
+For any settings, bytes, times and changes of format, and whether a scan ends with Enter or Tab:
 - Each stroke comes out as exactly one event, in its original order.
 - A press is kept from the application only as part of a scan. A scan of a whole burst takes all of
   its presses, apart from a Shift that's still down at its ending key, which may be a typist's. A
@@ -142,7 +164,7 @@ For any settings, bytes and times, and whether a scan ends with Enter or Tab:
 - A clean scan is always recognized, with its own number, on any listed layout and whatever came
   before. A scan is clean if it's a burst of its own, has at most 128 strokes, takes less than
   `max_hold` and types a tag. The caller may `advance` as often as it likes on the way, but mustn't
-  `flush`, or advance past the time of the next stroke.
+  `flush`, call `set_format`, or advance past the time of the next stroke.
 - With `allow_typing`, so is a scan that starts with a tap and is clean once a person's presses are
   left out, on the same terms. It has to fit the buffer with their strokes, have its times in order,
   and have no tap less than `max_gap` before it. If the person pressed only Shifts, and the burst is
@@ -157,7 +179,12 @@ For any settings, bytes and times, and whether a scan ends with Enter or Tab:
   be a scan's. `advance` passes on nothing before that. From then on it passes on all that's held,
   or with `allow_typing`, all up to a stroke that could still start a scan. After `feed` or
   `advance` at some time, no stroke as old as `max_hold` is still held.
-- `feed`, `advance` and `flush` never panic, allocate or loop forever.
+- After `set_format`, the settings have the new format and are otherwise the same. A clean scan of
+  that format gives its own number, whatever formats the filter had before.
+- `set_format` makes no scan and swallows no press. It passes on the held strokes up to the first
+  that could be a scan's in the new format, as of the last one's time. With the same format, it
+  passes on nothing and leaves the deadline as it was.
+- `feed`, `advance`, `flush` and `set_format` never panic, allocate or loop forever.
 
 **Where the proofs stop.**
 - The stream doesn't say who pressed a key. If a typist holds the Shift that the scanner uses, the
@@ -172,7 +199,7 @@ For any settings, bytes and times, and whether a scan ends with Enter or Tab:
   tested.
 - The rules about a clean scan, typed over or not, and an extra Enter with no press before it, are
   in proved.stet, and are proved through the public calls themselves. The other claims about a
-  call's events are on the private functions that the three calls wrap.
+  call's events are on the private functions that the four calls wrap.
 
 ## What's only tested
 - The layouts' tables. Every cell is compared with X11's layouts, which tests/xkb has a copy of,
@@ -181,6 +208,9 @@ For any settings, bytes and times, and whether a scan ends with Enter or Tab:
 - The two-line public calls, and the whole filter again. The tests compare it with a plain version,
   both for which events come out and for when, on streams in which a typist and a scanner overlap
   and the clock is set back, with `allow_typing` on and off.
+- That a scan is still read if `set_format` is called during it. The same comparison is made with
+  the format changed at random. Other tests check that setting the same format changes no later
+  event, and that once the keys are up and quiet, a changed filter acts just as a new one does.
 - That typing over a scan that's all taps, with keys that are held for `max_gap` or longer and
   aren't Shift, Enter, Tab or the tag's own, changes none of the scan's events and gives the form
   just those keys.

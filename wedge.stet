@@ -10,6 +10,8 @@
 // With `allow_typing`, a burst that can't be a tag is judged again without a person's presses. The
 // filter then holds it from the first stroke that could still start a scan. A person's presses may
 // also come before the extra Enter.
+//
+// `set_format` changes which tags it looks for, at any point in the stream.
 
 pub module
 
