@@ -125,8 +125,8 @@ layouts, `SKI/12345670` from a US scanner is read as tag 12345670, since the US 
 German `-`. To avoid that, list only the layouts that your scanners are set to, as in
 `Filter.new(Settings { layouts: [:us] })`. For this barcode, it's enough to leave out `:german`.
 
-**A person's key can still spoil a scan,** since the stream can't say who pressed it. There's then
-no scan, and the whole tag is passed on as typing, with its ending.
+**A person's key can still spoil a scan,** since the stream can't say who pressed it. A spoiled
+tag is passed on as typing, with its ending.
 - A person's Enter or Tab during a scan ends the burst. One just before it does no harm.
 - A very quick key is a tap, which spoils a scan if it's pressed during it, or less than `max_gap`
   before it. So is the last repeat of a key that's held, if the key comes up within `max_gap` of it.
@@ -140,66 +140,77 @@ no scan, and the whole tag is passed on as typing, with its ending.
 over them, and may not be otherwise. A longer barcode from it can be read as a tag, if leaving out
 those keys makes one. Turn `allow_typing` off to rule that out.
 
+**Rarely, a person's key gives a wrong scan, or is lost in one.** Nothing warns of it.
+- If the scanner presses each key before it releases the last, a person's digit can swap two of the
+  tag's digits, and give another valid number. Turn `allow_typing` off to rule that out.
+- A person's digit can complete a barcode that's one digit short, and their Enter or Tab can cut a
+  tag out of a longer one.
+- A person's Enter or Tab straight after a tag's last digit is swallowed as its ending.
+
 ## What's proved
-For any settings, bytes, times and changes of format, and whether a scan ends with Enter or Tab:
+These hold for any settings, bytes, times and changes of format, and whether a scan ends with Enter
+or Tab.
+
+**What's passed on**
 - Each stroke comes out as exactly one event, in its original order.
-- A press is kept from the application only as part of a scan. A scan of a whole burst takes all of
-  its presses, apart from a Shift that's still down at its ending key, which may be a typist's. A
-  scan that's typed over takes just its taps and its ending key.
-- An extra Enter, as described above, is always swallowed at once, whatever releases and calls come
-  between it and its scan. So it is after a person's presses, with `allow_typing`, unless the clock
-  goes back or they spell a tag that it ends. It's the only press that a scan takes after its ending
-  key.
+- A press is kept from the application only as part of a scan.
+- A scan of a whole burst takes all of its presses, apart from a Shift that's still down at its
+  ending key. A scan that's typed over takes just its taps and its ending key.
+- After its ending key, a scan takes no press but its extra Enter. That one is always swallowed at
+  once, whatever releases and calls come between. With `allow_typing`, a person's presses may come
+  between too, unless they spell a tag that this Enter ends, or the clock goes back.
 - An Enter or a Tab that isn't part of a scan is passed on at once.
-- Each key that's passed on finds the same Shifts down as it would have without the filter. The one
-  exception needs `allow_typing`: a key that's typed during a scan misses a Shift that the scan
-  swallows.
-- A release is kept back just if its key's last stroke was a scan's press, and the application
-  doesn't have that key down. So no key is left stuck, and a scan's releases stay out of the field,
-  unless a typist has the same key down.
+- No key is left stuck down. A scan's releases are swallowed, unless the application has the same
+  key down, and all other releases are passed on.
+- A key that's passed on finds the same Shifts down as it would without the filter. The exception is
+  a key that's typed during a scan, with `allow_typing`. It misses any Shift that the scan swallows.
+
+**What's a scan**
+- The strokes that are read as a scan are fast, and type a valid tag with the number that's
+  reported. Its layout is the first listed one that fits.
 - A scan is a whole burst, and never the tail of a longer one. With `allow_typing`, it may instead
-  be a burst's last taps, with no other tap less than `max_gap` before them. Either way its own
-  strokes are fast, and type a valid tag with the number that it reports. Its layout is the first
-  listed one that fits.
-- A clean scan is always recognized, with its own number, on any listed layout and whatever came
-  before. A scan is clean if it's a burst of its own, has at most 128 strokes, takes less than
-  `max_hold` and types a tag. The caller may `advance` as often as it likes on the way, but mustn't
-  `flush`, call `set_format`, or advance past the time of the next stroke.
-- With `allow_typing`, so is a scan that starts with a tap and is clean once a person's presses are
-  left out, on the same terms. It has to fit the buffer with their strokes, have its times in order,
-  and have no tap less than `max_gap` before it. If the person pressed only Shifts, and the burst is
-  a tag with those too, it's that scan instead.
-- After `feed`, strokes are held only if they're a whole burst that's still fast, and is the start
-  of a tag on a listed layout. With `allow_typing`, they're also held if the keys that are down
-  could still come up so as to make the first of them start a scan. So a key that can't start a tag
-  doesn't wait if nothing is held, and a burst comes out at its first wrong character, which may be
-  the check digit. With `allow_typing`, that's once the wrong key turns out to be a tap.
-- For a whole burst, `deadline` is `max_hold` after the first held stroke or `max_gap` after the
-  last press, whichever is sooner. Otherwise it's the moment from which the first held stroke can't
-  be a scan's. `advance` passes on nothing before that. From then on it passes on all that's held,
-  or with `allow_typing`, all up to a stroke that could still start a scan. After `feed` or
-  `advance` at some time, no stroke as old as `max_hold` is still held.
-- After `set_format`, the settings have the new format and are otherwise the same. A clean scan of
-  that format gives its own number, whatever formats the filter had before.
-- `set_format` makes no scan and swallows no press. It passes on the held strokes up to the first
-  that could be a scan's in the new format, as of the last one's time. With the same format, it
-  passes on nothing and leaves the deadline as it was.
+  be a burst's last taps, with no other tap less than `max_gap` before them.
+- A clean scan is always recognized, with its own number, whatever strokes and formats came before.
+  *Clean* means that it's a burst of its own, has at most 128 strokes, takes less than `max_hold`,
+  and types a tag on a listed layout. During it, the caller mustn't `flush`, call `set_format`, or
+  `advance` past the time of the next stroke.
+- With `allow_typing`, a scan is also recognized if it's clean once a person's presses are left out.
+  It has to start with a tap, have no other tap less than `max_gap` before it, have its times in
+  order, and fit the buffer with their strokes. If they pressed only Shifts, and the whole burst is
+  a tag with those too, it's read that way instead.
+
+**How long strokes wait**
+- No stroke is held longer than `max_hold`, if `advance` is called at each deadline.
+- After `feed`, strokes are held only if the first of them could still start a scan. So a key that
+  can't start a tag doesn't wait if nothing is held.
+- A burst is passed on at its first wrong character, which may be the check digit. With
+  `allow_typing`, that's once the wrong key turns out to be a tap.
+- `deadline` is the moment from which the first held stroke can't be a scan's. For a whole burst,
+  that's `max_hold` after its first press or `max_gap` after its last, whichever is sooner.
+- `advance` passes on nothing before the deadline. From then on it passes on all that's held, or
+  with `allow_typing`, all up to a stroke that could still start a scan.
+
+**The calls**
+- `set_format` changes the format and no other setting. It makes no scan and swallows no press.
+- It passes on the held strokes up to the first that could start a scan of the new format, as of the
+  last held stroke's time. With the same format, it passes on nothing and keeps the deadline.
 - `feed`, `advance`, `flush` and `set_format` never panic, allocate or loop forever.
 
-**Where the proofs stop.**
-- The stream doesn't say who pressed a key. If a typist holds the Shift that the scanner uses, the
-  scanner's release ends it, as it would without the filter, and their next letters are small.
-- "Types" means by the tables in layouts.stet. All that's proved of those is that just Enter types
-  a newline and just Tab a tab, with or without Shift, that each digit is on the same key in every
-  layout, and that no two keys of a layout type the same ASCII character.
-- "The start of a tag" is about the characters so far. It doesn't say that the rest would fit in the
-  buffer, or that the layout has keys for the rest of the prefix.
-- The claims leave out a person's presses but keep their releases, and say whose a press is by the
-  rule above. That a person who holds each key for `max_gap` leaves a clean scan clean is only
-  tested.
-- The rules about a clean scan, typed over or not, and an extra Enter with no press before it, are
-  in proved.stet, and are proved through the public calls themselves. The other claims about a
-  call's events are on the private functions that the four calls wrap.
+**Where the proofs stop**
+- They don't know who really pressed a key. "A tap" and "a person's" mean what the rule under
+  "Typing during a scan" says, and a whole burst may have anyone's keys in it. So if someone types
+  during a scan, its number is proved to be a valid tag's, but not to be the one on the label. The
+  end of "Using it" lists what can go wrong.
+- "As it would without the filter" isn't always as the typist meant. If they hold the Shift that the
+  scanner uses, the scanner's release ends it, and their next letters are small.
+- "Types" means by the tables in layouts.stet, which are mostly just tested. It's proved that only
+  Enter types a newline and only Tab a tab, that each digit is on the same key in every layout, and
+  that no two keys of a layout type the same ASCII character.
+- "Could start a scan" is judged by the characters so far. The rest may not fit in the buffer, or
+  the layout may have no keys for the rest of the prefix.
+- Each of the four calls is a two-line wrapper, and most of the rules are proved of the function
+  inside it. Those in proved.stet are proved through the calls themselves: a clean scan, typed over
+  or not, and an extra Enter with no press before it.
 
 ## What's only tested
 - The layouts' tables. Every cell is compared with X11's layouts, which tests/xkb has a copy of,
