@@ -57,3 +57,72 @@ from 100 ms, with the left Shift. README.md didn't mention 1 to 3 before this re
 7. **A tag that a change of format cuts in two goes in the form, with its Enter.** That's so for
    `SKI-73513537` if the format becomes boots during it, and for `BOOT-123457` if the format
    becomes boots just after its B.
+
+## 2027-01-07, a second review, at 13c04d2
+**One bug was found, which keeps some importing programs from being released.** No stream made the
+filter break a rule. This review looked where the first didn't: at the package as a dependency, at
+the earlier tickets' promises, and at the timing and habits of real scanners and drivers.
+
+### The bug
+**A program that says `must not panic` can no longer be released with this package.** In a new
+project, run `stet add path/to/this/folder shop/wedge`, save this as src/main.stet, and run
+`stet release`:
+
+```stet
+must not panic
+
+import shop/wedge { Filter, Stroke }
+
+fn main() -> u8 {
+  var filter = Filter.new()
+  if filter.feed(Stroke { byte: 0x20, at: 0s }).is_empty() { 1 } else { 0 }
+}
+```
+
+- **The right answer** is a release. README.md says that `feed` is proved never to panic, and this
+  program is released with the package as it was at c609b81. The next ticket, "Read a scan while
+  someone is typing", asked that an importing program still build unchanged, and that what was
+  proved stay as sure.
+- **What happened:** `release: FAILED at src/main.stet:5:1 (unproved)`, because it "reaches a call of
+  `panic` at deps/shop.wedge/typing.stet:175, and 11 other places that may panic". It fails that way
+  at 0a51965 too, which is before `set_format`. A caller of `set_format` is also refused, for
+  guesses.stet:42 and one other place.
+- **How far it goes:** no panic was seen. `stet build` and `stet prove deps` pass in the caller, and
+  so does the package's own release. A caller that said `must only panic explicitly` instead was
+  released, but that gives up its own proof that it can't crash.
+
+### What else was tried
+All of it went through the public calls, from separate projects. No real scanner was tried.
+- 20,000 random streams through three versions of the package. Events and deadlines were the same
+  as before `set_format`, and with `allow_typing` off, the same as before that setting. The benchmark
+  runs 0.2% more instructions than before `set_format`.
+- The same streams with the layouts reversed and repeated, with all times scaled and moved, and with
+  no timer. The same strokes were passed on, and no scan was lost by turning `allow_typing` on.
+- 23,642 known tags just after a change of format, with a person's keys moved across each one, for
+  every layout and ending and three ways of using Shift. Each gave its number and just those keys.
+- 28,000 scans with one byte dropped or doubled. None gave a wrong number or spoiled the next scan.
+- 3,000 tags of up to 18 digits through JavaScript and Wasm builds, which agreed with the native one.
+
+### For the owner to decide
+These follow the rules too, and aren't among the first review's seven. The worst is first. As
+before, the settings are the defaults, and a US scanner sends a stroke every 2 ms from 100 ms.
+
+8. **A driver that times strokes as it reads them can get a wrong scan, or submit the form.** It
+   takes only a short stall, after which the waiting strokes all get the same time. README.md
+   doesn't say that a stroke needs the time at which the device sent it. Should it?
+   - With a stall from 140 to 164 ms, `WATERSKI-12345670` is ski 12345670, and the form gets `WATER`.
+   - With one from 130 to 158 ms, `SKI-73513537` and its Enter go in the form.
+   - With one from 161 to 190 ms, the scan is read, but its extra Enter is passed on.
+9. **A slower scanner is never read.** At a stroke every 10 ms, `SKI-73513537` and Enter all go in the
+   form, since it's three strokes from a capital to the next press. At 8 ms it's read, but with a
+   clock that ticks every 15.6 ms, 85 of 101 such scans were lost. The longest tag from a French
+   scanner passes `max_hold` at 5 ms. README.md doesn't say how to choose the two delays.
+10. **A scanner's other habits put keys in the form.** README.md could list what to turn off.
+    - One that taps Caps Lock around the tag, or sends a code such as `]C0` first, is never read.
+    - Nor is a French one that reverses Shift for the digits, as well as the letters.
+    - After a scan's Enter, a line feed that's sent as Ctrl+J is passed on, and so is a Tab.
+11. **Two scanners that fire at once usually lose both tags.** Of 20,000 pairs that began within
+    62 ms of each other, 90% gave no scan, and went in the form jumbled. None gave a wrong number.
+12. **A repeating key can be a tag, if there's no prefix.** With 8 digits, 0 is held until it has
+    repeated eight times, 25 ms apart, and Enter is pressed 25 ms later. That's scan 0, since all
+    zeros is a valid tag, and those zeros and the Enter are lost.
