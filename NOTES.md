@@ -23,6 +23,8 @@ None.
 11. A burst that's a scan with `allow_typing` off is the same scan with it on.
 12. After a change of format, a clean scan of the new format gives its own number, whatever formats
     the filter had before.
+13. Using the filter doesn't cost a program its own proof that it can't crash. One that says
+    `must not panic` is released, whichever of the filter's public calls it makes.
 
 ## Other rules
 - A tag is a prefix and a fixed count of digits, the last of which is a GS1 check digit. One with no
