@@ -61,6 +61,9 @@ demo/main.stet shows a name field with and without the filter. Build it with
 Times are Durations from any fixed start, on a clock that doesn't go back. Events are lent from the
 filter's own buffer, so they last until the next call.
 
+A program that says `must not panic` may make any of these calls. Its first release proves the
+filter again, which takes about half a minute.
+
 **The key code.** A stroke is one byte, which names a place on the keyboard. Bit 7 is set for a
 release, bits 6 to 4 are the row, and bits 3 to 0 are the column. Row 0 is the digits, so 0x01 is
 the 1 key, and 0x10, 0x20 and 0x30 are a US keyboard's Q, A and Z. Space is 0x40, Enter is 0x41,
@@ -225,6 +228,8 @@ or Tab.
 - That typing over a scan that's all taps, with keys that are held for `max_gap` or longer and
   aren't Shift, Enter, Tab or the tag's own, changes none of the scan's events and gives the form
   just those keys.
+- That a program which says `must not panic` is released. test/release_callers.sh adds the package
+  to a new project, and releases callers of each call.
 - The default settings, the codes of Space and the Shifts, `Stroke.press`, `Stroke.release`,
   `Format.label` and `playback`.
 

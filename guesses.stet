@@ -19,8 +19,11 @@ import ./wedge { Settings, could_be_scan, first_fit, is_fast }
 // The pivot's position, and whether each Shift that's still down is taken for a tap.
 type Guess { pivot: Size, takes_left_shift: Bool, takes_right_shift: Bool }
 
-// Whose each press is, by its position.
-type Owners = [Owner; 128]
+// Some strokes, and whose each press is, by its position.
+type Judged { strokes: [Stroke], max_gap: Duration, owners: [Owner; 128] } where strokes.size <= 128
+  claim every i, stroke in @strokes {
+    if stroke.is_press() { @owners[i] == owner_of(stroke, @strokes[i + 1..], @max_gap) }
+  }
 
 // Returns the moment from which no scan could start with the first of these strokes, if no more
 // come. Returns none if that's so already. They're the latest strokes of a burst.
@@ -39,7 +42,7 @@ pub fn deadline_of_taps(strokes: [Stroke], now: Duration, settings: Settings) ->
   if not is_in_order(strokes, now) { return none }
 
   proof pivots_are_enough(strokes, now, settings)
-  owners = owners_of(strokes, settings.max_gap)
+  judged = judge(strokes, settings.max_gap)
   var has_later_tap = false
   for pivot, stroke in reverse strokes {
     invariant has_later_tap == has_tap_from(strokes, pivot, settings.max_gap)
@@ -47,8 +50,8 @@ pub fn deadline_of_taps(strokes: [Stroke], now: Duration, settings: Settings) ->
 
     if now >= stroke.at + settings.max_gap { break }
     if not stroke.is_press() { continue }
-    is_a_tap = owners[pivot] is :scanner
-    if not (is_a_tap and has_later_tap) and fits_with_pivot(strokes, owners, pivot, settings) {
+    is_a_tap = judged.owners[pivot] is :scanner
+    if not (is_a_tap and has_later_tap) and fits_with_pivot(judged, pivot, settings) {
       prove every at: Duration {
         if runs_forward(strokes, at) {
           could_start_scan(strokes, at, settings)
@@ -90,7 +93,7 @@ pub fn read_taps(strokes: [Stroke], settings: Settings) -> Reading? {
     an_ending_leaves_no_guess(guess, strokes, layout, settings)
   }
 
-  guess.read(strokes, owners_of(strokes, settings.max_gap), settings)
+  guess.read(judge(strokes, settings.max_gap), settings)
 }
 
 // If the clock was set back, there's no telling how long a key was down.
@@ -107,44 +110,37 @@ fn is_in_order(strokes: [Stroke], now: Duration) -> Bool {
 }
 
 // Every guess needs these, and finding one can take a look at all of the later strokes.
-fn owners_of(strokes: [Stroke], max_gap: Duration) -> Owners {
+fn judge(strokes: [Stroke], max_gap: Duration) -> Judged {
   require strokes.size <= 128
 
-  claim are_owners(result, strokes, max_gap)
+  claim result.strokes == strokes and result.max_gap == max_gap
 
-  var owners: Owners = [:undecided; 128]
+  var owners: [Owner; 128] = [:undecided; 128]
   for i, stroke in strokes {
     if stroke.is_press() { owners[i] = owner(stroke, strokes[i + 1..], max_gap) }
   }
 
-  owners
+  Judged { strokes, max_gap, owners }
 }
 
-fn fits_with_pivot(strokes: [Stroke], owners: Owners, pivot: Size, settings: Settings) -> Bool {
-  proved require are_owners(owners, strokes, settings.max_gap)
+fn fits_with_pivot(judged: Judged, pivot: Size, settings: Settings) -> Bool {
+  proved require judged.max_gap == settings.max_gap
 
-  claim result == has_guess(strokes, pivot, settings)
+  claim result == has_guess(judged.strokes, pivot, settings)
 
-  is_left_down = is_still_down(strokes, left_shift)
-  is_right_down = is_still_down(strokes, right_shift)
-  fits_with(strokes, owners, pivot, false, false, settings)
-    or (is_left_down and fits_with(strokes, owners, pivot, true, false, settings))
-    or (is_right_down and fits_with(strokes, owners, pivot, false, true, settings))
-    or (is_left_down and is_right_down and fits_with(strokes, owners, pivot, true, true, settings))
+  is_left_down = is_still_down(judged.strokes, left_shift)
+  is_right_down = is_still_down(judged.strokes, right_shift)
+  fits_with(judged, pivot, false, false, settings)
+    or (is_left_down and fits_with(judged, pivot, true, false, settings))
+    or (is_right_down and fits_with(judged, pivot, false, true, settings))
+    or (is_left_down and is_right_down and fits_with(judged, pivot, true, true, settings))
 }
 
-fn fits_with(
-  strokes: [Stroke],
-  owners: Owners,
-  pivot: Size,
-  left: Bool,
-  right: Bool,
-  settings: Settings,
-) -> Bool {
-  proved require are_owners(owners, strokes, settings.max_gap)
+fn fits_with(judged: Judged, pivot: Size, left: Bool, right: Bool, settings: Settings) -> Bool {
+  proved require judged.max_gap == settings.max_gap
 
   guess = Guess { pivot, takes_left_shift: left, takes_right_shift: right }
-  guess.read(strokes, owners, settings) is not none
+  guess.read(judged, settings) is not none
 }
 
 fn is_still_down(strokes: [Stroke], key: Key) -> Bool {
@@ -154,8 +150,10 @@ fn is_still_down(strokes: [Stroke], key: Key) -> Bool {
 }
 
 // Reads the guess on the first layout that it fits.
-fn Guess.read(self, strokes: [Stroke], owners: Owners, settings: Settings) -> Reading? {
-  proved require are_owners(owners, strokes, settings.max_gap)
+fn Guess.read(self, judged: Judged, settings: Settings) -> Reading? {
+  proved require judged.max_gap == settings.max_gap
+
+  spec strokes = judged.strokes
 
   claim (result is not none) == any layout in settings.layouts { @works(strokes, layout, settings) }
   claim if result is some(reading) {
@@ -166,31 +164,26 @@ fn Guess.read(self, strokes: [Stroke], owners: Owners, settings: Settings) -> Re
   }
 
   for choice in 0..settings.layouts.size {
-    if @read_on(choice, strokes, owners, settings) is some(reading) { return reading }
+    if @read_on(choice, judged, settings) is some(reading) { return reading }
   }
 
   none
 }
 
-fn Guess.read_on(
-  self,
-  choice: Size,
-  strokes: [Stroke],
-  owners: Owners,
-  settings: Settings,
-) -> Reading? {
+fn Guess.read_on(self, choice: Size, judged: Judged, settings: Settings) -> Reading? {
   require choice < settings.layouts.size
-  proved require are_owners(owners, strokes, settings.max_gap)
+  proved require judged.max_gap == settings.max_gap
 
   spec on = settings.layouts[choice]
+  spec taken = @taken(judged.strokes, judged.strokes.size, on, settings)
 
-  claim (result is not none) == @works(strokes, on, settings)
+  claim (result is not none) == @works(judged.strokes, on, settings)
   claim if result is some(found) {
-    found.choice == choice
-      and found.has_read(@taken(strokes, strokes.size, on, settings), settings.format, on)
+    found.choice == choice and found.has_read(taken, settings.format, on)
   }
 
   layout = settings.layouts[choice]
+  strokes = judged.strokes
   first = try strokes.first()
   proof a_failed_guess_is_final(self, strokes, 1, strokes.size, layout, settings)
   if not first.is_press() { return none }
@@ -211,7 +204,7 @@ fn Guess.read_on(
     is_needed = next is not none and reading.progress.is_in_prefix(settings.format)
     prove is_needed
       == is_needed_after(@taken(strokes, i, layout, settings), stroke, layout, settings)
-    is_taken = @takes(stroke, i, owners[i], is_needed)
+    is_taken = @takes(stroke, i, judged.owners[i], is_needed)
     prove is_taken == @would_take(strokes, i, is_needed, settings.max_gap)
     if is_taken {
       is_in_time =

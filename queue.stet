@@ -150,6 +150,9 @@ spec fn scan_end_after(end: Duration?, strokes: [Stroke]) -> Duration? {
 // Every event so far, including those of earlier calls.
 pub spec fn Queue.sent(self) -> [Event] { @keyboard.sent }
 
+// The same as `held`, which a `proved require` mustn't call. The top of wedge.stet says why.
+pub spec fn Queue.unsent(self) -> [Stroke] { @strokes[..@stroke_count] }
+
 // Whether all that has happened since `before` is that its oldest held strokes became events.
 pub spec fn Queue.continues(self, before: Queue) -> Bool {
   first = before.events().size

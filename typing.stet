@@ -31,21 +31,27 @@ pub fn sift(
   is_enter_after_scan: Bool,
   settings: Settings,
 ) -> Outcome {
-  require queue.held().size > 0
-  proved require passed.max_gap == settings.max_gap and types_every_press(queue.events())
-  proved require ends_only_once(queue.held())
-  proved require if is_enter_after_scan { queue.held()[queue.held().size - 1].byte == 0x41 }
-  proved require misses_only_scanners_shifts(queue.sent()) and has_true_shifts(queue.sent())
+  proved require passed.max_gap == settings.max_gap
+  proved require queue.unsent().size > 0 and ends_only_once(queue.unsent())
+  proved require if is_enter_after_scan { queue.unsent().last()?.byte == 0x41 }
 
   spec held = old queue.held()
   spec last = held[held.size - 1]
   spec burst = old passed.strokes + held
   spec first = old passed.strokes.size
   spec is_extra_enter = is_enter_after_scan and has_no_tap(burst, settings.max_gap)
+  spec had_only_typing = types_every_press(old queue.events())
+  spec had_true_shifts =
+    misses_only_scanners_shifts(old queue.sent()) and has_true_shifts(old queue.sent())
 
   claim queue.continues(old queue) and passed.max_gap == settings.max_gap
-  claim misses_only_scanners_shifts(queue.sent()) and has_true_shifts(queue.sent())
-  claim if not settings.allow_typing and types_with_true_shifts(old queue.sent()) {
+  claim if had_true_shifts {
+    misses_only_scanners_shifts(queue.sent()) and has_true_shifts(queue.sent())
+  }
+
+  claim if had_true_shifts
+      and not settings.allow_typing
+      and types_with_true_shifts(old queue.sent()) {
     types_with_true_shifts(queue.sent())
   }
 
@@ -66,12 +72,17 @@ pub fn sift(
       and queue.events().last() is some(:scan(scan))
       and scan.enter == last
       and scan_end_in(queue.sent()) == last.at
-      and any start in 0..burst.size { is_typed_over_scan(queue.events(), burst, start, settings) }
-  } else if is_extra_enter {
-    queue.events().last() == :swallowed(last)
-      and types_every_press(queue.events()[..queue.events().size - 1])
-  } else {
-    types_every_press(queue.events())
+  }
+
+  claim if had_only_typing {
+    if result is :scanned {
+      any start in 0..burst.size { is_typed_over_scan(queue.events(), burst, start, settings) }
+    } else if is_extra_enter {
+      queue.events().last() == :swallowed(last)
+        and types_every_press(queue.events()[..queue.events().size - 1])
+    } else {
+      types_every_press(queue.events())
+    }
   }
 
   claim if result is not :scanned {
@@ -91,15 +102,24 @@ pub fn sift(
   if deadline is some(until) {
     queue.pass_on(count)
     if not ends_burst(stroke) { return :held(until) }
+
+    // What's left ends as a tag, so its taps are a scan.
     spec typed = queue.events()
-    prove types_every_press(typed)
-    swallow_taps(edit queue, settings)
+    spec rest = queue.held()
+    prove if had_only_typing { types_every_press(typed) }
+    proof an_ended_start_is_a_scan(rest, last.at, settings)
+    proof an_ending_adds_no_tap(rest, settings.max_gap)
+    tag = read_taps(queue.held(), settings) else panic("the taps fit a layout")
+    layout = settings.layouts[tag.choice]
+    proof an_ending_completes(tag, without_persons(rest, settings.max_gap), settings.format, layout)
+    queue.swallow(tag.progress.number, layout, :taps(settings.max_gap))
+    prove is_scan_of_taps(queue.events()[typed.size..], rest, settings)
     return :scanned
   }
 
   if is_enter_after_scan and not passed.has_tap() {
     queue.pass_on(count - 1)
-    prove types_every_press(queue.events()) and queue.held() == [last]
+    prove (if had_only_typing { types_every_press(queue.events()) }) and queue.held() == [last]
     queue.add_to_last_scan()
   } else {
     queue.pass_on(count)
@@ -152,34 +172,6 @@ pub fn skip_typing(
   }
 
   (held.size, none)
-}
-
-// Makes a scan of the held strokes' taps, once `skip_typing` has found that they end as a tag.
-fn swallow_taps(edit queue: Queue, settings: Settings) {
-  proved require queue.held().last() is some(last)
-    and is_ending(last)
-    and ends_only_once(queue.held())
-    and could_start_scan(queue.held(), last.at, settings)
-  proved require misses_only_scanners_shifts(queue.sent()) and has_true_shifts(queue.sent())
-
-  spec held = old queue.held()
-  spec first = old queue.events().size
-
-  claim queue.continues(old queue) and queue.held().is_empty()
-  claim is_scan_of_taps(queue.events()[first..], held, settings)
-  claim misses_only_scanners_shifts(queue.sent()) and has_true_shifts(queue.sent())
-  claim scan_end_in(queue.sent()) == held[held.size - 1].at
-
-  proof an_ended_start_is_a_scan(held, held[held.size - 1].at, settings)
-  proof an_ending_adds_no_tap(held, settings.max_gap)
-  tag = read_taps(queue.held(), settings) else panic("the taps fit a layout")
-  proof an_ending_completes(
-    tag,
-    without_persons(held, settings.max_gap),
-    settings.format,
-    settings.layouts[tag.choice],
-  )
-  queue.swallow(tag.progress.number, settings.layouts[tag.choice], :taps(settings.max_gap))
 }
 
 // The claims are written in terms of these definitions, which are never compiled.

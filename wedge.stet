@@ -16,6 +16,9 @@
 pub module
 
 // No bytes or times can crash the filter. This also covers the modules that it imports.
+//
+// A caller with the same line proves it again, and can't if a `proved require` in those modules
+// calls an ordinary function, even through a spec. Put such a fact in a type or in a `claim if`.
 must not panic
 
 import ./bursts { burst_with, ends_only_once, goes_on, has_ended, is_ending, last_press_in }
@@ -428,7 +431,7 @@ fn Filter.pass_on_all(edit self) {
 
 // Passes on the oldest stroke, and those after it up to one that could still start a scan.
 fn Filter.pass_on_oldest(edit self, now: Duration) {
-  proved require @queue.events().is_empty() and not @held().is_empty()
+  proved require @queue.events().is_empty() and not @queue.unsent().is_empty()
 
   claim @has_passed_on(old self) and @held().size < old @held().size
   claim @held().is_empty()

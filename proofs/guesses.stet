@@ -4,12 +4,6 @@ part of guesses
 
 // What the code works out.
 
-spec fn are_owners(owners: Owners, strokes: [Stroke], max_gap: Duration) -> Bool {
-  strokes.size <= 128 and every i, stroke in strokes {
-    if stroke.is_press() { owners[i] == owner_of(stroke, strokes[i + 1..], max_gap) }
-  }
-}
-
 spec fn Guess.would_take(
   self,
   strokes: [Stroke],
