@@ -8,26 +8,26 @@ const a: Key = 0x20
 const s: Key = 0x21
 const j: Key = 0x26
 
-fn scanner(text: Str, start: Duration = 100ms, layout: Layout = :us) -> List<Stroke> {
+pub fn scanner(text: Str, start: Duration = 100ms, layout: Layout = :us) -> List<Stroke> {
   playback.strokes(text, layout, start, 2ms)
 }
 
 // Its Enter goes down at 160ms.
 fn the_scan() -> List<Stroke> { scanner("SKI-73513537\n") }
 
-fn keypress(key: Key, down_at: Duration, up_at: Duration) -> List<Stroke> {
+pub fn keypress(key: Key, down_at: Duration, up_at: Duration) -> List<Stroke> {
   [Stroke.press(key, down_at), Stroke.release(key, up_at)]
 }
 
-fn merged(one: [Stroke], other: [Stroke]) -> List<Stroke> {
+pub fn merged(one: [Stroke], other: [Stroke]) -> List<Stroke> {
   (one + other).sorted_by(stroke => stroke.at)
 }
 
 // An event, and the time of the call that returned it.
-data Output { event: Event, at: Duration }
+pub data Output { event: Event, at: Duration }
 
 // Feeds the strokes, and advances the clock to each deadline.
-fn run(strokes: [Stroke], settings: Settings = Settings {}) -> List<Output> {
+pub fn run(strokes: [Stroke], settings: Settings = Settings {}) -> List<Output> {
   var filter = Filter.new(settings), out = List<Output>()
   for i, stroke in strokes {
     for event in filter.feed(stroke) { out.push(Output { event, at: stroke.at }) }
@@ -41,11 +41,11 @@ fn run(strokes: [Stroke], settings: Settings = Settings {}) -> List<Output> {
   out
 }
 
-fn typed(out: [Output]) -> List<Stroke> {
+pub fn typed(out: [Output]) -> List<Stroke> {
   out.filter(each => each.event is :typed(_)).map(each => each.event.stroke())
 }
 
-fn scans(out: [Output]) -> List<(Int, Layout)> {
+pub fn scans(out: [Output]) -> List<(Int, Layout)> {
   out.filter_map(each => if each.event is :scan(scan) { (scan.number, scan.layout) } else { none })
 }
 
