@@ -26,3 +26,17 @@ pub spec fn last_press_in(strokes: [Stroke]) -> Duration? {
   last = try strokes.last()
   if last.is_press() { last.at } else { last_press_in(strokes[..strokes.size - 1]) }
 }
+
+pub spec fn has_repeat(burst: [Stroke]) -> Bool {
+  last = burst.last() else return false
+  has_repeat(burst[..burst.size - 1]) or is_repeat(last, burst[..burst.size - 1])
+}
+
+// Whether the stroke presses a key other than Shift, when the last press before it was of the same
+// key, and that hasn't come up since.
+pub spec fn is_repeat(stroke: Stroke, before: [Stroke]) -> Bool {
+  last = before.last() else return false
+  if not stroke.is_press() or stroke.is_shift() { return false }
+  if last.is_press() { return last.key() == stroke.key() }
+  last.key() != stroke.key() and is_repeat(stroke, before[..before.size - 1])
+}

@@ -1,7 +1,7 @@
 // Rules about a whole run of calls. These functions are only here to be proved, and they use the
 // filter's public calls as a driver would.
 
-import ./bursts { ends_only_once, goes_on, has_ended }
+import ./bursts { ends_only_once, goes_on, has_ended, has_repeat }
 import ./guesses { a_scan_is_a_start, picked, runs_forward, scanners_picks, without_persons }
 import ./keys { Key, enter }
 import ./reading { a_misfit_is_final, layouts_agree_on_the_number, text_of }
@@ -11,7 +11,7 @@ import ./typing {
 }
 import ./wedge {
   Event, Filter, Format, Layout, Settings, Stroke, comes_out_in_order, could_be_scan, first_fit,
-  is_fast, is_one_scan,
+  is_fast, is_one_scan, is_whole_scan,
 }
 
 // A clean scan is always recognized, whatever the filter was given before it, and however often the
@@ -194,6 +194,41 @@ pub fn feed_typed_over_scan(
   events
 }
 
+// A key's repeats never spell a tag. A person holds a key, so that it's pressed at each of `times`,
+// and may let it go. Whatever they press next, such as Enter, makes no scan. Returns its events.
+pub fn feed_held_key(
+  edit filter: Filter,
+  key: Key,
+  times: [Duration],
+  up_at: Duration?,
+  next: Stroke,
+) -> List<Event> {
+  proved require times.size > 0 and not goes_on(filter.burst, times[0], filter.settings.max_gap)
+
+  claim result.last() is not some(:scan(_))
+
+  for i, at in times {
+    invariant if i == 0 {
+      not goes_on(filter.burst, times[0], filter.settings.max_gap)
+    } else {
+      every stroke in filter.burst { stroke.byte == key }
+    }
+
+    _ = filter.feed(Stroke.press(key, at))
+  }
+
+  if up_at is some(at) { _ = filter.feed(Stroke.release(key, at)) }
+  prove is_held_key(filter.burst, key)
+  events = copy filter.feed(next)
+  proof {
+    if filter.burst.size > 0 {
+      a_held_key_is_no_tag(filter.burst, key, events, filter.settings)
+    }
+  }
+
+  events
+}
+
 // A call that presses no key.
 pub type QuietCall = release(Key, Duration) | advance(Duration) | flush | set_format(Format)
 
@@ -257,8 +292,12 @@ pub fn feed_typed_over_example() -> List<Event> {
   feed_typed_over_scan(edit filter, strokes, [[2ms], [], [], [], []], :us, 17)
 }
 
-// Whether the strokes are one quick burst, which types the tag with this number on a listed layout.
 spec fn is_clean_scan(strokes: [Stroke], settings: Settings, layout: Layout, number: Int) -> Bool {
+  is_quick_tag(strokes, settings, layout, number) and not has_repeat(strokes)
+}
+
+// Whether the strokes are one quick burst, which types the tag with this number on a listed layout.
+spec fn is_quick_tag(strokes: [Stroke], settings: Settings, layout: Layout, number: Int) -> Bool {
   2 <= strokes.size <= 128
     and strokes[0].is_press()
     and has_ended(strokes)
@@ -271,7 +310,7 @@ spec fn is_clean_scan(strokes: [Stroke], settings: Settings, layout: Layout, num
 }
 
 // Whether the strokes run from a tap to an ending key, in order and within the buffer and the set
-// delay, and are a clean scan once a person's presses are left out.
+// delay, and are a quick tag once a person's presses are left out.
 spec fn is_clean_without_persons(
   strokes: [Stroke],
   settings: Settings,
@@ -284,7 +323,7 @@ spec fn is_clean_without_persons(
     and ends_only_once(strokes)
     and runs_forward(strokes, strokes[strokes.size - 1].at)
     and strokes[strokes.size - 1].at < strokes[0].at + settings.max_hold
-    and is_clean_scan(without_persons(strokes, settings.max_gap), settings, layout, number)
+    and is_quick_tag(without_persons(strokes, settings.max_gap), settings, layout, number)
 }
 
 // Whether a key other than a Shift was pressed earlier in the burst, or by a person in the strokes.
@@ -365,12 +404,46 @@ proof fn each_start_could_be_scan(
   layout: Layout,
   number: Int,
 ) {
-  require is_clean_scan(strokes, settings, layout, number), 1 <= size <= strokes.size
+  require is_quick_tag(strokes, settings, layout, number), 1 <= size <= strokes.size
 
-  claim could_be_scan(strokes[..size], settings)
+  claim is_fast(strokes[..size], settings) and first_fit(strokes[..size], settings) is not none
+  claim if not has_repeat(strokes) { could_be_scan(strokes[..size], settings) }
 
+  a_repeat_is_final(strokes, size)
   a_misfit_is_final(strokes, size, settings.format, layout)
   if size > 1 {
     each_start_could_be_scan(strokes, size - 1, settings, layout, number)
   }
+}
+
+proof fn a_repeat_is_final(strokes: [Stroke], size: Int) {
+  require 0 <= size <= strokes.size
+
+  claim if has_repeat(strokes[..size]) { has_repeat(strokes) }
+
+  if size < strokes.size { a_repeat_is_final(strokes[..strokes.size - 1], size) }
+}
+
+// Whether the strokes press only this key, and the last is the only one that may release it.
+spec fn is_held_key(strokes: [Stroke], key: Key) -> Bool {
+  every i, stroke in strokes {
+    stroke.key() == key and (stroke.is_press() or i == strokes.size - 1)
+  }
+}
+
+// A tag has two characters before its ending. A held key's second is a repeat, and only its last
+// press can be a tap.
+proof fn a_held_key_is_no_tag(burst: [Stroke], key: Key, out: [Event], settings: Settings) {
+  require burst.size > 0, is_held_key(burst[..burst.size - 1], key)
+
+  claim not (could_be_scan(burst, settings) and is_whole_scan(out, burst, settings))
+  claim every start in 0..burst.size { not is_typed_over_scan(out, burst, start, settings) } by {
+    if out.last() is some(:scan(scan)) {
+      each_press_is_a_char(without_persons(burst[start..], settings.max_gap), scan.layout)
+      picks_only_shorten(burst[start..], scanners_picks(burst[start..], settings.max_gap))
+    }
+  }
+
+  if out.last() is some(:scan(scan)) { each_press_is_a_char(burst, scan.layout) }
+  if burst.size >= 2 { a_repeat_is_final(burst, 2) }
 }

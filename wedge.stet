@@ -21,7 +21,9 @@ pub module
 // calls an ordinary function, even through a spec. Put such a fact in a type or in a `claim if`.
 must not panic
 
-import ./bursts { burst_with, ends_only_once, goes_on, has_ended, is_ending, last_press_in }
+import ./bursts {
+  burst_with, ends_only_once, goes_on, has_ended, has_repeat, is_ending, last_press_in,
+}
 import ./events {
   has_true_shifts, misses_only_scanners_shifts, scan_end_in, swallows_all_scanners_releases,
   swallows_only_scanners_releases, types_with_true_shifts,
@@ -101,10 +103,11 @@ pub type Filter {
   // A burst that's all held is fast, whichever the reason.
   claim if not @held().is_empty() and @held() == @burst { is_fast(@held(), @settings) }
 
-  // What's held is a whole burst, is fast, and is the start of a tag.
+  // What's held is a whole burst, is fast, has no repeat, and is the start of a tag.
   claim if not @held().is_empty() and @reason is :burst(reading) {
     @held() == @burst
       and is_fast(@held(), @settings)
+      and not has_repeat(@held())
       and reading.choice < @settings.layouts.size
       and reading.has_read(@held(), @settings.format, @settings.layouts[reading.choice])
       and not reading.progress.is_complete
@@ -545,9 +548,13 @@ internal spec fn Filter.open_scan_end(self) -> Duration? {
   if @held().is_empty() { scan_end_in(@queue.sent()) } else { none }
 }
 
-// Whether the burst is still short and quick enough, and is a tag so far on one of the layouts.
+// Whether the burst is still short and quick enough, has no repeat, and is a tag so far on one of
+// the layouts.
 internal spec fn could_be_scan(burst: [Stroke], settings: Settings) -> Bool {
-  burst.size <= 128 and is_fast(burst, settings) and first_fit(burst, settings) is not none
+  burst.size <= 128
+    and is_fast(burst, settings)
+    and not has_repeat(burst)
+    and first_fit(burst, settings) is not none
 }
 
 internal spec fn first_fit(burst: [Stroke], settings: Settings) -> Layout? {

@@ -703,7 +703,8 @@ pub proof fn a_scan_is_a_start(strokes: [Stroke], settings: Settings) {
   spec own = without_persons(strokes, settings.max_gap)
 
   require 0 < strokes.size <= 128, is_ending(strokes[strokes.size - 1])
-  require is_tap(strokes, 0, settings.max_gap), could_be_scan(own, settings)
+  require is_tap(strokes, 0, settings.max_gap)
+  require is_fast(own, settings), first_fit(own, settings) is not none
   require runs_forward(strokes, strokes[strokes.size - 1].at)
   require strokes[strokes.size - 1].at < strokes[0].at + settings.max_hold
 

@@ -45,6 +45,21 @@ fn is_short(burst: [Stroke], settings: Settings) -> Bool {
   burst.size <= 128 and burst.all(stroke => stroke.at - burst[0].at < settings.max_hold)
 }
 
+// Whether a key other than Shift makes two presses in a row, and doesn't come up between them.
+fn has_repeat(burst: [Stroke]) -> Bool {
+  var still_down: u8? = none
+  for stroke in burst {
+    if stroke.byte < 0x80 {
+      if still_down == stroke.byte and stroke.byte is not 0x42 | 0x43 { return true }
+      still_down = stroke.byte
+    } else if still_down == stroke.byte - 0x80 {
+      still_down = none
+    }
+  }
+
+  false
+}
+
 fn plain_scan(burst: [Stroke], settings: Settings) -> Scan? {
   enter = burst[burst.size - 1]
   if not is_short(burst, settings) { return none }
@@ -87,7 +102,7 @@ fn could_become_tag(text: Str, format: Format) -> Bool {
 
 // Returns when a burst has to be passed on if no more strokes come, or none if it can't wait.
 fn plain_deadline(burst: [Stroke], settings: Settings) -> Duration? {
-  if not is_short(burst, settings) { return none }
+  if not is_short(burst, settings) or has_repeat(burst) { return none }
   if not settings.layouts.any(each => could_become_tag(plain_text(burst, each), settings.format)) {
     return none
   }
@@ -134,7 +149,9 @@ fn plain_scan_at_end(
   out: Int,
   settings: Settings,
 ) -> (Scan, List<Int>)? {
-  if out <= start and plain_scan(strokes[start..], settings) is some(scan) {
+  if out <= start
+      and not has_repeat(strokes[start..])
+      and plain_scan(strokes[start..], settings) is some(scan) {
     // A Shift that's still down is the application's.
     taken = List
       .filled_by(strokes.size - start, i => start + i)
@@ -287,6 +304,23 @@ fn random_overlap(edit rng: random.Rng, scan: [Stroke]) -> [Stroke; 2] {
   [Stroke { byte: key, at }, Stroke { byte: key + 0x80, at: at + 1ms * rng.below(100) }]
 }
 
+// A key that's held for about as many presses as a tag has digits, and then Enter or Tab. The key
+// may come up before that, and another may come up as it repeats.
+fn random_held_key(edit rng: random.Rng, format: Format, start: Duration) -> List<Stroke> {
+  key = if rng.chance(0.5) { u8(0x0a) } else { u8(rng.between(0x01, 0x0a)) }
+  (count, step) = (format.digits + rng.between(-1, 1), 1ms * rng.below(8))
+  end = start + step * count
+  ending = [u8(0x41), 0x44][rng.below(2)]
+  var strokes = List.filled_by(count, i => Stroke { byte: key, at: start + step * i })
+  strokes.push(Stroke { byte: key + 0x80, at: end + 40ms * rng.below(2) })
+  strokes.extend([Stroke { byte: ending, at: end }, Stroke { byte: ending + 0x80, at: end + 50ms }])
+  if rng.chance(0.5) {
+    strokes.push(Stroke { byte: 0xa0, at: start + step * rng.below(count) })
+  }
+
+  strokes.sorted_by(stroke => stroke.at)
+}
+
 // A scanner and a typist who share the stream, and sometimes overlap. The clock may be set back.
 fn random_stream(edit rng: random.Rng, format: Format) -> List<Stroke> {
   var strokes = List<Stroke>(), now = 0s
@@ -305,6 +339,9 @@ fn random_stream(edit rng: random.Rng, format: Format) -> List<Stroke> {
       while rng.chance(0.45) { strokes.extend(random_overlap(edit rng, scan)) }
     } else {
       strokes.extend(random_keypress(edit rng, now))
+      if rng.chance(0.2) {
+        strokes.extend(random_held_key(edit rng, format, now + 40ms))
+      }
     }
   }
 
@@ -627,6 +664,13 @@ test "typing over a clean scan gives the same scan, and the form gets just the t
   expect events.filter(event => event is not :typed(_)) == run_with_timer(scanned, Settings {})
   expect events.filter(event => event is :typed(_)).map(event => event.stroke()) == typing
   expect events.count(event => event is :scan(_)) == 1
+}
+
+test "the form gets all of a held key's repeats, and the Enter or Tab after them" (seed: u64) {
+  var rng = random.new(seed), settings = random_settings(edit rng, allow_typing: each(false, true))
+  settings.format.prefix = each("", "0")
+  strokes = random_held_key(edit rng, settings.format, 0s)
+  expect run_with_timer(strokes, settings) == strokes.map(stroke => Event.typed(stroke))
 }
 
 test "the application never thinks a key is down once it has come up" (seed: u64) {
