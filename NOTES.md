@@ -25,6 +25,8 @@ None.
     the filter had before.
 13. Using the filter doesn't cost a program its own proof that it can't crash. One that says
     `must not panic` is released, whichever of the filter's public calls it makes.
+14. A key's repeats never spell a tag. A burst that has a repeat isn't clean, and isn't a scan as it
+    stands, though with `allow_typing` on it's still judged again without a person's presses.
 
 ## Other rules
 - A tag is a prefix and a fixed count of digits, the last of which is a GS1 check digit. One with no
@@ -56,6 +58,8 @@ None.
 - A key that repeats counts as a press each time. So a Shift that repeats faster than `max_gap` is a
   burst, whose repeats may wait for `max_hold`. With `allow_typing` on, each repeat is a person's
   apart from the last, which is a tap if the key then comes up in time.
+- A press isn't a repeat if another press came between, even of a Shift, or if it's the first of its
+  burst. So one press of a held key can still count as a tag's digit, like any key of a person's.
 - A release that has no press is passed on.
 - The clock mustn't go back. If it does, a stroke that's timed before the last press ends the burst,
   and what was held is passed on, but `advance` alone waits for the old deadline. An Enter that's

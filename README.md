@@ -75,6 +75,12 @@ the layouts the whole of it types the prefix, the digits and that ending key. Th
 be a GS1 check digit, as on an EAN code, and is part of the tag's number. `tags.check_digit` works
 it out. The scan's `enter` field has the press of its ending key, whether that's Enter or Tab.
 
+**A held key.** A *repeat* is a press of a key other than Shift, when the burst's last press was of
+that same key, and the key hasn't come up since. A burst that has a repeat isn't a scan as it
+stands, so holding 0 types zeros even if tags have no prefix. The limit is that a scan which loses
+the release between two equal characters is passed on as typing, unless a Shift goes down between
+them.
+
 **Typing during a scan.** A scanner taps its keys, and a person's stay down longer. A press is a
 *tap* if its key's next stroke is a release that comes before the next press of Enter or Tab, and
 less than `max_gap` after the press. For a Shift, that time doesn't matter. Any other press is *a
@@ -139,9 +145,9 @@ tag is passed on as typing, with its ending.
   spoils it. A Shift does so only if the burst then spells no tag.
 
 **A scanner's key that stays down can be taken for a person's.** That's one that's down for
-`max_gap`, or still down at the ending key. Such a scanner's tags are read as long as nobody types
-over them, and may not be otherwise. A longer barcode from it can be read as a tag, if leaving out
-those keys makes one. Turn `allow_typing` off to rule that out.
+`max_gap`, or still down at the ending key. Such a scanner's tags are read as long as they have no
+repeat and nobody types over them, and may not be otherwise. A longer barcode from it can be read as
+a tag, if leaving out those keys makes one. Turn `allow_typing` off to rule that out.
 
 **Rarely, a person's key gives a wrong scan, or is lost in one.** Nothing warns of it.
 - If the scanner presses each key before it releases the last, a person's digit can swap two of the
@@ -173,10 +179,12 @@ or Tab.
   reported. Its layout is the first listed one that fits.
 - A scan is a whole burst, and never the tail of a longer one. With `allow_typing`, it may instead
   be a burst's last taps, with no other tap less than `max_gap` before them.
+- A burst that has a repeat is never a scan as a whole. If a held key starts a burst, however often
+  it's pressed, then the next press makes no scan, even of Enter or Tab.
 - A clean scan is always recognized, with its own number, whatever strokes and formats came before.
-  *Clean* means that it's a burst of its own, has at most 128 strokes, takes less than `max_hold`,
-  and types a tag on a listed layout. During it, the caller mustn't `flush`, call `set_format`, or
-  `advance` past the time of the next stroke.
+  *Clean* means that it's a burst of its own, has no repeat, has at most 128 strokes, takes less
+  than `max_hold`, and types a tag on a listed layout. During it, the caller mustn't `flush`, call
+  `set_format`, or `advance` past the time of the next stroke.
 - With `allow_typing`, a scan is also recognized if it's clean once a person's presses are left out.
   It has to start with a tap, have no other tap less than `max_gap` before it, have its times in
   order, and fit the buffer with their strokes. If they pressed only Shifts, and the whole burst is
@@ -188,6 +196,7 @@ or Tab.
   can't start a tag doesn't wait if nothing is held.
 - A burst is passed on at its first wrong character, which may be the check digit. With
   `allow_typing`, that's once the wrong key turns out to be a tap.
+- A burst is passed on at its first repeat, apart from what could start a scan with `allow_typing`.
 - `deadline` is the moment from which the first held stroke can't be a scan's. For a whole burst,
   that's `max_hold` after its first press or `max_gap` after its last, whichever is sooner.
 - `advance` passes on nothing before the deadline. From then on it passes on all that's held, or
@@ -213,15 +222,15 @@ or Tab.
   the layout may have no keys for the rest of the prefix.
 - Each of the four calls is a two-line wrapper, and most of the rules are proved of the function
   inside it. Those in proved.stet are proved through the calls themselves: a clean scan, typed over
-  or not, and an extra Enter with no press before it.
+  or not, a held key, and an extra Enter with no press before it.
 
 ## What's only tested
 - The layouts' tables. Every cell is compared with X11's layouts, which tests/xkb has a copy of,
   apart from the places that X11 fills in and the keyboards leave blank. Each printable character
   is scanned as a prefix, on each layout that has it. No real scanner has been tried.
 - The two-line public calls, and the whole filter again. The tests compare it with a plain version,
-  both for which events come out and for when, on streams in which a typist and a scanner overlap
-  and the clock is set back, with `allow_typing` on and off.
+  both for which events come out and for when, on streams in which a typist and a scanner overlap,
+  keys repeat and the clock is set back, with `allow_typing` on and off.
 - That a scan is still read if `set_format` is called during it. The same comparison is made with
   the format changed at random. Other tests check that setting the same format changes no later
   event, and that once the keys are up and quiet, a changed filter acts just as a new one does.

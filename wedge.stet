@@ -5,7 +5,8 @@
 //
 // A burst is a run of presses that each come less than `max_gap` after the one before. Enter or
 // Tab ends it. The filter holds a burst for as long as it could still be a tag, and passes on all
-// else. A scan also takes one more Enter, if that's the next press and comes within `max_gap`.
+// else. One in which a held key repeats can't be. A scan also takes one more Enter, if that's the
+// next press and comes within `max_gap`.
 //
 // With `allow_typing`, a burst that can't be a tag is judged again without a person's presses. The
 // filter then holds it from the first stroke that could still start a scan. A person's presses may
@@ -35,6 +36,7 @@ import ./queue { Queue }
 import ./reading {
   Reading, a_misfit_is_final, fits, fits_none, only_an_ending_types_one, read_on_first_fit, text_of,
 }
+import ./repeats { contains_repeat, ends_with_repeat }
 import ./tags
 import ./taps { PassedOn, ends_burst }
 import ./typing {
@@ -309,6 +311,7 @@ fn Filter.on_stroke(edit self, stroke: Stroke) {
   prove if is_in_burst or starts_burst { @burst == @passed.strokes + @queue.held() }
   if could_be_tag
       and @reason is :burst(reading)
+      and not ends_with_repeat(@queue.held())
       and reading.extended(@queue.held(), @settings.format, @settings.layouts) is some(next) {
     @reason = :burst(next)
     if next.progress.is_complete {
@@ -405,6 +408,7 @@ fn Filter.on_format(edit self, take format: Format) {
   // What's held is judged again, as it would have been when the last of it came.
   last = @queue.held().last() else return
   if @passed.is_empty
+      and not contains_repeat(@queue.held())
       and read_on_first_fit(@queue.held(), @settings.format, @settings.layouts) is some(reading) {
     proof only_an_ending_types_one(@queue.held(), @settings.layouts[reading.choice])
     @reason = :burst(reading)

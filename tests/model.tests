@@ -546,7 +546,7 @@ test "the filter agrees with the plain version however its format is changed" (s
 
 test "the random changes come during scans too" {
   var rng = random.new(1), scans_across = 0
-  for _ in 0..60 { scans_across += check_changes(edit rng, allow_typing: true) }
+  for _ in 0..120 { scans_across += check_changes(edit rng, allow_typing: true) }
   expect scans_across > 10
 }
 
