@@ -108,6 +108,28 @@ comes at that moment, and they have to press it again.
 | `max_hold` | 500ms | The longest that any stroke is held. |
 | `allow_typing` | true | Whether a scan is read even if a person presses keys during it, or just before it. |
 
+**Delays for a slower scanner.** The defaults suit a scanner that takes less than 10 ms a stroke,
+with a tag of the default size. For a slower one, or a longer tag, work both out from its *step*,
+the time between two strokes, and add some room for jitter.
+- `max_gap` has to be more than the longest time between two presses. That's three steps if Shift
+  goes down and up around a character.
+- `max_hold` has to be more than the time from the first press to the ending key's. Count two steps
+  for each character, or four if it needs Shift, as French and Czech digits do.
+
+For example, a French scanner sends `SKI-73513537` and Enter with a step of 12 ms. Its presses are
+up to 36 ms apart, and its Enter goes down 46 steps, or 552 ms, after its first press. It's read
+with `Settings { max_gap: 40ms, max_hold: 600ms }`. With the defaults, or with that `max_gap` alone,
+the whole tag lands in the form.
+
+Raise them no further than you need, since a typist pays for each.
+- A longer `max_gap` delays every key that could start a tag, and any behind it. More of a person's
+  keys are quick enough to be taps, which spoil a scan, and their Enter is swallowed for longer
+  after one. If it's more than the time between their presses, a tag that they type may be taken for
+  a scan.
+- A longer `max_hold` lets strokes wait longer, but only while presses keep coming less than
+  `max_gap` apart and could still be a tag's, as a Shift's repeats could. A lone key waits no
+  longer.
+
 **Changing the format.** `set_format` takes effect at once, and leaves the other settings as they
 were. A tag that fits only the old format is then ordinary typing. To call it as you handle a scan,
 loop over a copy of the events, since it reuses their buffer:

@@ -272,3 +272,14 @@ test "a person's Tab is passed on at once, after what was held" {
   expect filter.feed(s).is_empty()
   expect filter.feed(tab) == [:typed(s), :typed(tab)] and filter.deadline() is none
 }
+
+test "a slower scanner needs both a longer gap and a longer delay" {
+  // Its presses are up to 36ms apart, and its Enter goes down 552ms after its first press.
+  strokes = playback.strokes("SKI-73513537\n", :french, 100ms, 12ms)
+  defaults = Settings { allow_typing: each(false, true) }
+  expect strokes.size == 48 and is_all_typing(strokes, defaults)
+  expect is_all_typing(strokes, Settings { ..defaults, max_gap: 40ms })
+  all = run(strokes, Settings { ..defaults, max_gap: 40ms, max_hold: 600ms })
+  expect all.filter(event => event is not :swallowed(_))
+    == [:scan(Scan { number: 73513537, layout: :french, enter: Stroke.press(keys.enter, 652ms) })]
+}
