@@ -64,6 +64,15 @@ filter's own buffer, so they last until the next call.
 A program that says `must not panic` may make any of these calls. Its first release proves the
 filter again, which takes about half a minute.
 
+**A stroke needs the time at which the device sent it,** and not the time at which your program read
+it. Use the timestamp on the device's or the system's key event, and that same clock for `advance`.
+If strokes are timed as they're read, all that waited through a stall get the same time, and the
+filter sees a pause that never happened. A stall of under 30 ms is enough to do any of these:
+- Cut a tag out of a longer barcode. If `WATERSKI-12345670` is sent at a stroke every 2 ms from
+  100 ms, a stall from 140 to 164 ms makes it ski 12345670, and the form gets `WATER`.
+- Split a scan, so that the tag and its Enter land in the form.
+- Pass on a scan's extra Enter, which may submit the form.
+
 **The key code.** A stroke is one byte, which names a place on the keyboard. Bit 7 is set for a
 release, bits 6 to 4 are the row, and bits 3 to 0 are the column. Row 0 is the digits, so 0x01 is
 the 1 key, and 0x10, 0x20 and 0x30 are a US keyboard's Q, A and Z. Space is 0x40, Enter is 0x41,
