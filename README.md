@@ -187,6 +187,25 @@ a tag, if leaving out those keys makes one. Turn `allow_typing` off to rule that
   tag out of a longer one.
 - A person's Enter or Tab straight after a tag's last digit is swallowed as its ending.
 
+## Setting up the scanner
+It has to send:
+- The tag's prefix and all of its digits, including the check digit, with nothing before them.
+- One ending, which is Enter, Tab, two Enters, or Tab and then Enter.
+- A press and a release for each character, on the main keys of a listed layout, with no modifier
+  but Shift. It's best if it releases each key before it presses the next.
+- Its strokes fast enough for the delays. See "Delays for a slower scanner".
+
+| Turn off | Or else |
+|-|-|
+| Tapping Caps Lock around the tag | No tag is read. |
+| A code before the tag, such as the symbology identifier `]C0` | No tag is read. |
+| Reversing Shift for the digits, as a French one may for Caps Lock | No tag is read. Reversing it for just the letters does no harm. |
+| Typing with the numeric keypad, or with Alt codes | No tag is read. |
+| A Tab after the Enter | The Tab reaches the form. |
+| A line feed that's sent as Ctrl+J | Those keys reach the form. |
+
+A tag that isn't read lands in the form, with its ending.
+
 ## What's proved
 These hold for any settings, bytes, times and changes of format, and whether a scan ends with Enter
 or Tab.
