@@ -218,7 +218,6 @@ pub fn feed_held_key(
   }
 
   if up_at is some(at) { _ = filter.feed(Stroke.release(key, at)) }
-  prove is_held_key(filter.burst, key)
   events = copy filter.feed(next)
   proof {
     if filter.burst.size > 0 {

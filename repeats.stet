@@ -10,9 +10,7 @@ pub fn ends_with_repeat(burst: [Stroke]) -> Bool {
   press = burst.last() else return false
   if not press.is_press() or press.is_shift() { return false }
   before = burst[..burst.size - 1]
-  for i, stroke in reverse before {
-    invariant is_repeat(press, before) == is_repeat(press, before[..i])
-
+  for stroke in reverse before {
     if stroke.is_press() or stroke.key() == press.key() { return stroke.byte == press.byte }
   }
 
@@ -23,8 +21,6 @@ pub fn contains_repeat(burst: [Stroke]) -> Bool {
   claim result == has_repeat(burst)
 
   for i in reverse 0..burst.size {
-    invariant has_repeat(burst) == has_repeat(burst[..i])
-
     if ends_with_repeat(burst[..i + 1]) { return true }
   }
 

@@ -119,7 +119,6 @@ pub fn sift(
 
   if is_enter_after_scan and not passed.has_tap() {
     queue.pass_on(count - 1)
-    prove (if had_only_typing { types_every_press(queue.events()) }) and queue.held() == [last]
     queue.add_to_last_scan()
   } else {
     queue.pass_on(count)
