@@ -29,47 +29,21 @@ None.
     stands, though with `allow_typing` on it's still judged again without a person's presses.
 
 ## Other rules
-- A tag is a prefix and a fixed count of digits, the last of which is a GS1 check digit. One with no
-  ending key is passed on.
 - A prefix that needs AltGr or an accent key isn't read on that layout, as `#` isn't on the French
   one. Such a scan is passed on. Letters, digits and `-` work on all five.
-- A scanner's release of the Shift that a typist also holds is passed on, so the typist's next
-  letters are small, as they would be without the filter.
-- All five layouts are tried by default. Another barcode that spells a valid tag on a listed layout
-  is taken for that tag.
-- The buffer holds 128 strokes. A scan that needs more, which takes over 20 strokes beyond the
-  longest tag's own, is passed on as typing. A person's strokes count if they're inside the scan,
-  and not if they come before it.
-- Whether a burst could be a tag is judged by what it has typed so far. The filter doesn't look
-  ahead to see if the rest would fit in the buffer, or if the layout has keys for it.
-- With `allow_typing` on, a key that's still down may yet be a tap or a person's, and strokes wait
-  if either could give a scan. So a burst with a wrong character comes out when that key comes up.
-- A person's press that's passed on before a scan still spoils it, if it turns out to be a tap.
-- An Enter that ends a scan of its own is never taken for the extra Enter of the one before.
-- A scan is reported when its ending key goes down. Its last releases are swallowed when they come.
-- A typist's key may come up during a scan without spoiling it, and that release is passed on. The
-  exception is a Shift that comes up while the scanner needs the same Shift down. It looks just like
-  the scanner's own release, so the burst may be passed on as typing.
-- A Shift that goes down during a scan, and is still down at its ending key, is passed on with
-  its release. If it was the scanner's own, the application sees a tap of Shift and no character.
-- A Shift that was down before a burst began doesn't affect how the burst is read. One that a typist
-  presses during it can change which layout is reported, but never the number. That's so with
-  `allow_typing` on too, if the burst is a tag with that Shift counted.
-- A key that repeats counts as a press each time. So a Shift that repeats faster than `max_gap` is a
-  burst, whose repeats may wait for `max_hold`. With `allow_typing` on, each repeat is a person's
-  apart from the last, which is a tap if the key then comes up in time.
-- A press isn't a repeat if another press came between, even of a Shift, or if it's the first of its
-  burst. So one press of a held key can still count as a tag's digit, like any key of a person's.
-- A release that has no press is passed on.
-- The clock mustn't go back. If it does, a stroke that's timed before the last press ends the burst,
-  and what was held is passed on, but `advance` alone waits for the old deadline. An Enter that's
-  timed before a scan's ending key isn't part of that scan, and nor is one in a later burst than the
-  first press after the scan. A scan that's typed over needs all of its strokes' times in order.
-- After `set_format`, the filter reads the keyboard as a new one with that format would, except where
-  that would break rules 1, 3 or 4. Those are the next three lines.
-- Strokes that are held at a change are judged again by the new format, at the time of the last of
-  them. Those that could still be a scan's stay held, and the rest are passed on. So setting the
-  format that the filter has already changes nothing, even during a scan.
-- A change doesn't end a burst. What came before it spoils a scan just as it would without the
-  change, and a tag whose first strokes were passed on under the old format is typing.
-- A scan that was reported before a change still takes its last releases and its extra Enter.
+- A scan that overflows the buffer is passed on as typing. That takes over 20 strokes beyond the
+  longest tag's own, and a person's strokes don't count if they come before the scan.
+- A key that was down before a burst began, even a Shift, doesn't affect how the burst is read. It
+  may come up during a scan, and that release is passed on. The exception is a Shift that comes up
+  while the scanner needs the same Shift down. That looks just like the scanner's own release, so the
+  burst may be passed on as typing.
+- A Shift that a typist presses during a scan can change which layout is reported, but never the
+  number. That's so with `allow_typing` on too, if the burst is a tag with that Shift counted.
+- If the scanner keeps its own Shift down through its ending key, the application sees a tap of
+  Shift and no character.
+- A key that's held counts as a press each time that it's sent. One that starts a burst, or follows
+  a press of another key or of a Shift, isn't a repeat, and so can still count as a tag's digit.
+- If the clock goes back, a stroke that's timed before the last press ends the burst, and what was
+  held is passed on, but `advance` alone waits for the old deadline. An Enter that's timed before a
+  scan's ending key isn't part of that scan, and nor is one in a later burst than the first press
+  after the scan. A scan that's typed over needs all of its strokes' times in order.

@@ -175,6 +175,8 @@ tag is passed on as typing, with its ending.
 - With `allow_typing` off, any key that's pressed during a scan, or less than `max_gap` before it,
   spoils it. A Shift does so only if the burst then spells no tag.
 
+**Two scanners that fire at once usually lose both tags,** which then land in the form, jumbled.
+
 **A scanner's key that stays down can be taken for a person's.** That's one that's down for
 `max_gap`, or still down at the ending key. Such a scanner's tags are read as long as they have no
 repeat and nobody types over them, and may not be otherwise. A longer barcode from it can be read as
