@@ -1,26 +1,10 @@
 import ./playback
 import ./queue { capacity }
+import ./tests/helpers { either_settings, keypress, merged, run, scanner, scans, typed }
 
 const tag = "SKI-12345670\n"
 
-fn scanner(text: Str, start: Duration = 0s, layout: Layout = :us) -> List<Stroke> {
-  playback.strokes(text, layout, start, 2ms)
-}
-
-fn run(strokes: [Stroke], settings: Settings = Settings {}) -> List<Event> {
-  var filter = Filter.new(settings), all = List<Event>()
-  for stroke in strokes { all.extend(filter.feed(stroke)) }
-  all.extend(filter.flush())
-  all
-}
-
-fn typed(all: [Event]) -> List<Stroke> {
-  all.filter(event => event is :typed(_)).map(event => event.stroke())
-}
-
-fn numbers(all: [Event]) -> List<Int> {
-  all.filter_map(event => if event is :scan(scan) { scan.number } else { none })
-}
+fn numbers(all: [Event]) -> List<Int> { scans(all).map(scan => scan.0) }
 
 fn is_all_typing(strokes: [Stroke], settings: Settings = Settings {}) -> Bool {
   run(strokes, settings) == strokes.map(stroke => Event.typed(stroke))
@@ -47,7 +31,7 @@ test "a scan in the middle of a name leaves the name whole, on any layout" {
 
 test "a burst that isn't a whole valid tag is passed on" {
   text = each("SKI-12345671\n", "SKI-12345670", "SKI-123456700\n", "WATERSKI-12345670\n", "\n")
-  expect is_all_typing(scanner(text))
+  expect is_all_typing(scanner(text, 0s))
 }
 
 test "the tail of a burst isn't a scan, however the start of it was passed on" {
@@ -67,7 +51,7 @@ test "the tail of a burst isn't a scan, however the start of it was passed on" {
 }
 
 test "a barcode that's a tag on another layout is taken for one, unless that layout is left out" {
-  strokes = scanner("SKI/12345670\n")
+  strokes = scanner("SKI/12345670\n", 0s)
   expect run(strokes).any(event => event is :scan(scan) and scan.layout is :german)
   expect is_all_typing(strokes, Settings { layouts: [:us] })
   expect is_all_typing(strokes, Settings { layouts: [:us, :french, :czech, :dvorak] })
@@ -77,7 +61,7 @@ test "without typing, a key spoils a scan if it's pressed during it, or less tha
   // The scan's presses are from 1000ms to 1060ms.
   (down_at, is_spoiled) = each((970ms, false), (971ms, true), (1031ms, true))
   key = playback.strokes("a", :us, down_at, 80ms)
-  strokes = (key + scanner(tag, 1s)).sorted_by(stroke => stroke.at)
+  strokes = merged(key, scanner(tag, 1s))
   expect typed(run(strokes, Settings { allow_typing: false }))
     == if is_spoiled { strokes } else { key }
   expect typed(run(strokes)) == key
@@ -89,8 +73,8 @@ test "a tag that's typed by hand is passed on" {
 
 test "a scan may follow another burst's Enter or Tab at once" {
   other = each("4006381333931\n", "4006381333931\t")
-  all = run(scanner("{other}{tag}SKI-73513537\n"))
-  expect numbers(all) == [12345670, 73513537] and typed(all) == scanner(other)
+  all = run(scanner("{other}{tag}SKI-73513537\n", 0s))
+  expect numbers(all) == [12345670, 73513537] and typed(all) == scanner(other, 0s)
 }
 
 test "a key that can't start a tag isn't held" {
@@ -109,7 +93,7 @@ test "a key that could start a tag is held for one gap" {
 
 test "a burst is passed on at its wrong check digit, without waiting for Enter" {
   // The last of these strokes is the digit's release. Until then, it may be a person's.
-  strokes = scanner("SKI-12345671")
+  strokes = scanner("SKI-12345671", 0s)
   (allow_typing, at) = each((false, strokes.size - 2), (true, strokes.size - 1))
   var filter = Filter.new(Settings { allow_typing })
   for stroke in strokes[..at] { expect filter.feed(stroke).is_empty() }
@@ -124,14 +108,13 @@ test "a scan's presses have to be less than a gap apart" {
 
 test "a scan has to take less than the set delay" {
   // Its Enter goes down at 60ms.
-  expect numbers(run(scanner(tag), Settings { max_hold: 60ms + 1us })) == [12345670]
-  expect is_all_typing(scanner(tag), Settings { max_hold: 60ms })
+  expect numbers(run(scanner(tag, 0s), Settings { max_hold: 60ms + 1us })) == [12345670]
+  expect is_all_typing(scanner(tag, 0s), Settings { max_hold: 60ms })
 }
 
 test "a typist's key that's down as a scan starts doesn't spoil it, and still comes up" {
   key: keys.Key = each(0x20, 0x21, keys.left_shift, keys.right_shift)
-  strokes = [Stroke.press(key, 0s), Stroke.release(key, 1031ms)] + scanner(tag, 1s)
-  all = run(strokes.sorted_by(stroke => stroke.at))
+  all = run(merged(keypress(key, 0s, 1031ms), scanner(tag, 1s)))
   expect numbers(all) == [12345670]
   expect typed(all).first() == Stroke.press(key, 0s)
   expect typed(all).size > 1 and typed(all)[1..].all(stroke => stroke.byte == key + 0x80)
@@ -141,12 +124,11 @@ test "a typist's Shift spoils a scan only by coming up just as the scanner needs
   // The scanner's left Shift goes down at 1028ms, for the digit whose key goes down at 1030ms.
   key: keys.Key = each(keys.left_shift, keys.right_shift)
   up_at = each(1027ms, 1029ms, 1031ms)
-  strokes = [Stroke.press(key, 0s), Stroke.release(key, up_at)] + scanner(tag, 1s, :french)
-  in_order = strokes.sorted_by(stroke => stroke.at)
+  strokes = merged(keypress(key, 0s, up_at), scanner(tag, 1s, :french))
   if key == keys.left_shift and up_at == 1029ms {
-    expect is_all_typing(in_order)
+    expect is_all_typing(strokes)
   } else {
-    expect numbers(run(in_order)) == [12345670]
+    expect numbers(run(strokes)) == [12345670]
   }
 }
 
@@ -157,21 +139,21 @@ test "a Shift that a typist presses during a scan still makes capitals after it"
   typing = [Stroke.press(key, down_at)]
     + playback.strokes("lind", :us, 1300ms, 60ms)
     + [Stroke.release(key, 2s)]
-  all = run((typing + scanner(tag, 1s, layout)).sorted_by(stroke => stroke.at))
+  all = run(merged(typing, scanner(tag, 1s, layout)))
   expect numbers(all) == [12345670]
   expect typed(all) == typing
 }
 
 test "a scanner may keep Shift down until after its Enter or Tab" {
   digits = each("12345670\n", "12345670\t", "12345670\t\n")
-  shift = [Stroke.press(keys.left_shift, 50ms), Stroke.release(keys.left_shift, 100ms)]
-  all = run(scanner("SKI-", layout: :french) + shift[..1] + scanner(digits, 52ms) + shift[1..])
+  shift = keypress(keys.left_shift, 50ms, 100ms)
+  all = run(scanner("SKI-", 0s, :french) + shift[..1] + scanner(digits, 52ms) + shift[1..])
   expect numbers(all) == [12345670] and typed(all) == shift
 }
 
 test "the longest tag fits the buffer" {
   settings = Settings { format: Format { prefix: "SNOWSHOE", digits: 18 } }
-  all = run(scanner("SNOWSHOE999999999999999995\n", layout: :french), settings)
+  all = run(scanner("SNOWSHOE999999999999999995\n", 0s, :french), settings)
   expect numbers(all) == [999_999_999_999_999_995] and typed(all).is_empty()
 }
 
@@ -194,14 +176,14 @@ test "a clock that's set back doesn't strand a key, or stop the next scan" {
 
 test "a clock that's set back ends the burst, even if a release is the first to show it" {
   // The scan starts a second after the release, which by the old clock is just after the press.
-  key = [Stroke.press(0x20, 1s), Stroke.release(0x20, 0s)]
+  key = keypress(0x20, 1s, 0s)
   all = run(key + scanner(tag, 1010ms))
   expect numbers(all) == [12345670] and typed(all) == key
 }
 
 test "a scanner's second Enter is swallowed as it's fed" {
   // The first Enter goes down at 60ms.
-  strokes = scanner("SKI-73513537\n\n")
+  strokes = scanner("SKI-73513537\n\n", 0s)
   var filter = Filter.new()
   for stroke in strokes[..30] { expect filter.feed(stroke).is_empty() }
   scanned = copy filter.feed(strokes[30])
@@ -213,17 +195,17 @@ test "a scanner's second Enter is swallowed as it's fed" {
 }
 
 test "a scan takes only one more Enter" {
-  all = run(scanner("SKI-73513537\n\n\n"))
+  all = run(scanner("SKI-73513537\n\n\n", 0s))
   expect numbers(all) == [73513537] and typed(all) == scanner("\n", 68ms)
 }
 
 test "a second Enter has to be less than a gap after the first, whatever the driver calls between" {
   (down_at, is_swallowed) = each((89ms, true), (90ms - 1us, true), (90ms, false), (59ms, false))
   var filter = Filter.new()
-  for stroke in scanner("SKI-73513537\n") { _ = filter.feed(stroke) }
+  for stroke in scanner("SKI-73513537\n", 0s) { _ = filter.feed(stroke) }
   expect filter.advance(80ms).is_empty() and filter.deadline() is none
   if each(false, true) { expect filter.flush().is_empty() }
-  for stroke in [Stroke.press(keys.enter, down_at), Stroke.release(keys.enter, 150ms)] {
+  for stroke in keypress(keys.enter, down_at, 150ms) {
     expect filter.feed(stroke) == [if is_swallowed { :swallowed(stroke) } else { :typed(stroke) }]
   }
 }
@@ -232,25 +214,25 @@ test "an Enter is passed on if any other press came after the scan" {
   // A is passed on at once, and S and Shift are held.
   key: keys.Key = each(0x20, 0x21, keys.left_shift)
   typing = playback.strokes("\n", :us, 80ms, 5ms)
-  between = [Stroke.press(key, 70ms), Stroke.release(key, 75ms)]
-  all = run(scanner("SKI-73513537\n") + between + typing)
+  between = keypress(key, 70ms, 75ms)
+  all = run(scanner("SKI-73513537\n", 0s) + between + typing)
   expect numbers(all) == [73513537] and typed(all) == between + typing
 }
 
 test "both Enters of a burst that isn't a scan are passed on" {
-  expect is_all_typing(scanner("SKI-73513538\n\n"))
+  expect is_all_typing(scanner("SKI-73513538\n\n", 0s))
 }
 
 test "a tag may end with Tab" {
   tab = [Stroke { byte: 0x44, at: 92ms }, Stroke { byte: 0xc4, at: 94ms }]
-  all = run(scanner("SKI-12345670", layout: :french) + tab)
+  all = run(scanner("SKI-12345670", 0s, :french) + tab)
   expect all.filter(event => event is not :swallowed(_))
     == [:scan(Scan { number: 12345670, layout: :french, enter: tab[0] })]
 }
 
 test "a scan that ends with Tab takes one Enter, and no scan takes a further Tab" {
   (ending, further) = each(("\t\n", ""), ("\t", "\t"), ("\n", "\t"), ("\t\n", "\n"))
-  scanned = scanner("SKI-12345670{ending}", layout: :french)
+  scanned = scanner("SKI-12345670{ending}", 0s, :french)
   rest = scanner(further, 2ms * scanned.size)
   all = run(scanned + rest)
   scan = Scan { number: 12345670, layout: :french, enter: scanned[46] }
@@ -258,12 +240,12 @@ test "a scan that ends with Tab takes one Enter, and no scan takes a further Tab
 }
 
 test "scans may follow each other with no pause, however they end" {
-  all = run(scanner("SKI-73513537\tSKI-12345670\n\nSKI-73513537\t"))
+  all = run(scanner("SKI-73513537\tSKI-12345670\n\nSKI-73513537\t", 0s))
   expect numbers(all) == [73513537, 12345670, 73513537] and typed(all).is_empty()
 }
 
 test "the Tab and the Enter of a burst that isn't a scan are passed on" {
-  expect is_all_typing(scanner("SKI-73513538\t\n"))
+  expect is_all_typing(scanner("SKI-73513538\t\n", 0s))
 }
 
 test "a person's Tab is passed on at once, after what was held" {
@@ -276,7 +258,7 @@ test "a person's Tab is passed on at once, after what was held" {
 test "a slower scanner needs both a longer gap and a longer delay" {
   // Its presses are up to 36ms apart, and its Enter goes down 552ms after its first press.
   strokes = playback.strokes("SKI-73513537\n", :french, 100ms, 12ms)
-  defaults = Settings { allow_typing: each(false, true) }
+  defaults = either_settings()
   expect strokes.size == 48 and is_all_typing(strokes, defaults)
   expect is_all_typing(strokes, Settings { ..defaults, max_gap: 40ms })
   all = run(strokes, Settings { ..defaults, max_gap: 40ms, max_hold: 600ms })

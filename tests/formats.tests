@@ -1,8 +1,8 @@
 // A filter whose format is changed as it runs.
 
 import ../keys { Key, left_shift }
-import ../playback
-import ../wedge { Event, Filter, Format, Layout, Scan, Settings, Stroke }
+import ../wedge { Event, Filter, Format, Scan, Settings, Stroke }
+import ./helpers { either_settings, events_of, keypress, merged, scanner, scans, typed }
 
 const skis = Format {}
 const boots = Format { prefix: "BOOT-", digits: 6 }
@@ -12,66 +12,32 @@ const s: Key = 0x21
 const j: Key = 0x26
 const b: Key = 0x34
 
-fn scanner(text: Str, start: Duration = 1s, layout: Layout = :us) -> List<Stroke> {
-  playback.strokes(text, layout, start, 2ms)
-}
-
-fn keypress(key: Key, down_at: Duration, up_at: Duration) -> List<Stroke> {
-  [Stroke.press(key, down_at), Stroke.release(key, up_at)]
-}
-
-fn merged(one: [Stroke], other: [Stroke]) -> List<Stroke> {
-  (one + other).sorted_by(stroke => stroke.at)
-}
-
 fn filter_set_to(format: Format, settings: Settings = Settings {}) -> Filter {
   var filter = Filter.new(settings)
   expect filter.set_format(format).is_empty()
   filter
 }
 
-// Feeds the strokes, and advances the clock to each deadline.
-fn run(edit filter: Filter, strokes: [Stroke]) -> List<Event> {
-  var events = List<Event>()
-  for i, stroke in strokes {
-    events.extend(filter.feed(stroke))
-    while filter.deadline() is some(deadline) {
-      if strokes.get(i + 1) is some(next) and next.at < deadline { break }
-      events.extend(filter.advance(deadline))
-    }
-  }
-
-  events
-}
-
-fn typed(events: [Event]) -> List<Stroke> {
-  events.filter(event => event is :typed(_)).map(event => event.stroke())
-}
-
-fn scans(events: [Event]) -> List<(Int, Layout)> {
-  events.filter_map(event => if event is :scan(scan) { (scan.number, scan.layout) } else { none })
-}
-
 test "one filter reads the skis, the boots and the poles" {
   var filter = Filter.new()
-  var events = run(edit filter, scanner("SKI-73513537\n", 0s))
+  var events = events_of(edit filter, scanner("SKI-73513537\n", 0s))
   expect filter.set_format(boots).is_empty()
-  events += run(edit filter, scanner("BOOT-123457\n", 2s))
+  events += events_of(edit filter, scanner("BOOT-123457\n", 2s))
   expect filter.set_format(poles).is_empty()
-  events += run(edit filter, scanner("POLE-0420\n", 4s))
+  events += events_of(edit filter, scanner("POLE-0420\n", 4s))
   expect scans(events) == [(73513537, :us), (123457, :us), (420, :us)] and typed(events).is_empty()
   expect filter.settings.format.label(420) == "POLE-0420"
 }
 
 test "what isn't a tag of the new format is typing" {
-  strokes = scanner(each("SKI-73513537\n", "BOOT-73513537\n", "BOOT-123458\n"))
+  strokes = scanner(each("SKI-73513537\n", "BOOT-73513537\n", "BOOT-123458\n"), 1s)
   var filter = filter_set_to(boots)
-  expect run(edit filter, strokes) == strokes.map(stroke => Event.typed(stroke))
+  expect events_of(edit filter, strokes) == strokes.map(stroke => Event.typed(stroke))
 }
 
 test "a tag of the new format may be on another layout, and end with Tab and Enter" {
   var filter = filter_set_to(boots)
-  events = run(edit filter, scanner("BOOT-123457\t\n", layout: :french))
+  events = events_of(edit filter, scanner("BOOT-123457\t\n", 1s, :french))
   expect events.filter(event => event is not :swallowed(_))
     == [:scan(Scan { number: 123457, layout: :french, enter: Stroke.press(keys.tab, 1084ms) })]
 }
@@ -79,7 +45,7 @@ test "a tag of the new format may be on another layout, and end with Tab and Ent
 test "a tag of the new format may be typed over" {
   key = keypress(j, 1031ms, 1111ms)
   var filter = filter_set_to(boots)
-  events = run(edit filter, merged(scanner("BOOT-123457\n"), key))
+  events = events_of(edit filter, merged(scanner("BOOT-123457\n", 1s), key))
   expect scans(events) == [(123457, :us)] and typed(events) == key
 }
 
@@ -96,12 +62,12 @@ test "the other settings stay as they were" {
   var filter = filter_set_to(boots, settings)
   expect filter.settings == Settings { ..settings, format: boots }
 
-  german = run(edit filter, scanner("BOOT-123457\n", layout: :german))
-  expect scans(german).is_empty() and typed(german) == scanner("BOOT/123457\n")
-  expect scans(run(edit filter, scanner("BOOT-123457\n", 2s))) == [(123457, :us)]
+  german = events_of(edit filter, scanner("BOOT-123457\n", 1s, :german))
+  expect scans(german).is_empty() and typed(german) == scanner("BOOT/123457\n", 1s)
+  expect scans(events_of(edit filter, scanner("BOOT-123457\n", 2s))) == [(123457, :us)]
 
   typed_over = merged(scanner("BOOT-123457\n", 3s), keypress(j, 3031ms, 3111ms))
-  expect typed(run(edit filter, typed_over)) == typed_over
+  expect typed(events_of(edit filter, typed_over)) == typed_over
 }
 
 test "any format may be set, as often as the form likes" {
@@ -110,9 +76,9 @@ test "any format may be set, as often as the form likes" {
     expect filter.set_format(format).is_empty() and filter.deadline() is none
   }
 
-  var events = run(edit filter, scanner("4006381333931\n"))
+  var events = events_of(edit filter, scanner("4006381333931\n", 1s))
   expect filter.set_format(skis).is_empty()
-  events += run(edit filter, scanner("SKI-73513537\n", 3s))
+  events += events_of(edit filter, scanner("SKI-73513537\n", 3s))
   expect scans(events) == [(4006381333931, :us), (73513537, :us)] and typed(events).is_empty()
 }
 
@@ -128,12 +94,10 @@ fn run_with_change(
   var filter = Filter.new(settings), events = List<Event>()
   for stroke in strokes[..count] { events.extend(filter.feed(stroke)) }
   events.extend(filter.set_format(format))
-  events += run(edit filter, strokes[count..])
+  events += events_of(edit filter, strokes[count..])
   expect events.map(event => event.stroke()) == strokes
   events
 }
-
-fn either_settings() -> Settings { Settings { allow_typing: each(false, true) } }
 
 test "a change passes on a held key that can't start the new tag, and keeps one that can" {
   var filter = Filter.new(either_settings())
@@ -162,14 +126,14 @@ test "a scan's last strokes stay out of the form if it moves on as soon as the s
 }
 
 test "setting the same format doesn't spoil a scan" {
-  strokes = scanner("SKI-73513537\n\n", layout: :french)
+  strokes = scanner("SKI-73513537\n\n", 1s, :french)
   events = run_with_change(strokes, each(0..=strokes.size), skis, either_settings())
   expect scans(events) == [(73513537, :french)] and typed(events).is_empty()
 }
 
 test "a tag of the new format that has begun is a scan, if all of it is still held" {
   // The 27th stroke is its Enter.
-  strokes = scanner("SKI-123457\n", layout: :german)
+  strokes = scanner("SKI-123457\n", 1s, :german)
   format = Format { prefix: "SKI-", digits: 6 }
   events = run_with_change(strokes, each(0..=26), format, either_settings())
   expect scans(events) == [(123457, :german)] and typed(events).is_empty()
@@ -185,14 +149,14 @@ test "a burst that was held only for its taps may be a tag of the new format as 
 
 test "a tag that a change cuts in two is all passed on" {
   // The third stroke makes a tap of the first letter, which fits only one of the two formats.
-  strokes = scanner(each("SKI-73513537\n", "BOOT-123457\n"))
+  strokes = scanner(each("SKI-73513537\n", "BOOT-123457\n"), 1s)
   count = each(3..strokes.size - 1)
   expect typed(run_with_change(strokes, count, boots, either_settings())) == strokes
 }
 
 test "a change doesn't make a tag of the tail of a burst" {
   // The old format holds the first of these, and passes on the second.
-  head = scanner(each("SKI-", "SNOW"))
+  head = scanner(each("SKI-", "SNOW"), 1s)
   strokes = head + scanner("BOOT-123457\n", 1s + 2ms * head.size)
   expect typed(run_with_change(strokes, head.size, boots, either_settings())) == strokes
 }

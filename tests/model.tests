@@ -6,6 +6,7 @@ import ../keys { Stroke }
 import ../playback
 import ../tags { Prefix }
 import ../wedge { Event, Filter, Format, Layout, Scan, Settings }
+import ./helpers { merged, run }
 import ./reference { char_of }
 
 fn note_shift(stroke: Stroke, edit shifts: Set<u8>) {
@@ -354,38 +355,11 @@ fn random_stream(edit rng: random.Rng, format: Format) -> List<Stroke> {
   strokes
 }
 
-// Runs the filter as a driver would, with a timer for its deadline, and checks each event's delay.
-fn run_with_timer(strokes: [Stroke], settings: Settings) -> List<Event> {
-  var filter = Filter.new(settings), events = List<Event>()
-  for i, stroke in strokes {
-    for event in filter.feed(stroke) {
-      expect stroke.at - event.stroke().at <= settings.max_hold
-      events.push(event)
-    }
-
-    while filter.deadline() is some(deadline) {
-      if strokes.get(i + 1) is some(next) and next.at < deadline { break }
-      for event in filter.advance(deadline) {
-        expect deadline - event.stroke().at <= settings.max_hold
-        events.push(event)
-      }
-    }
-  }
-
-  events
-}
-
 test "the filter agrees with the plain version, with or without a timer" (seed: u64) {
   var rng = random.new(seed)
   settings = random_settings(edit rng, allow_typing: each(false, true))
   strokes = random_stream(edit rng, settings.format)
-  expected = plain_events(strokes, settings)
-  expect run_with_timer(strokes, settings) == expected
-
-  var filter = Filter.new(settings), events = List<Event>()
-  for stroke in strokes { events.extend(filter.feed(stroke)) }
-  events.extend(filter.flush())
-  expect events == expected
+  expect run(strokes, settings) == plain_events(strokes, settings)
 }
 
 test "without typing, a stroke comes out as soon as its burst can't be a tag" (seed: u64) {
@@ -623,7 +597,7 @@ test "clean scans put nothing in the form, however they end and however close th
   }
 
   var scanned = List<Text>()
-  for event in run_with_timer(strokes, Settings {}) {
+  for event in run(strokes) {
     expect event is not :typed(_)
     if event is :scan(scan) { scanned.push(Format {}.label(scan.number)) }
   }
@@ -660,9 +634,9 @@ test "typing over a clean scan gives the same scan, and the form gets just the t
   }
 
   typing.sort_by(stroke => stroke.at)
-  events = run_with_timer((scanned + typing).sorted_by(stroke => stroke.at), Settings {})
-  expect events.filter(event => event is not :typed(_)) == run_with_timer(scanned, Settings {})
-  expect events.filter(event => event is :typed(_)).map(event => event.stroke()) == typing
+  events = run(merged(scanned, typing))
+  expect events.filter(event => event is not :typed(_)) == run(scanned)
+  expect helpers.typed(events) == typing
   expect events.count(event => event is :scan(_)) == 1
 }
 
@@ -670,13 +644,13 @@ test "the form gets all of a held key's repeats, and the Enter or Tab after them
   var rng = random.new(seed), settings = random_settings(edit rng, allow_typing: each(false, true))
   settings.format.prefix = each("", "0")
   strokes = random_held_key(edit rng, settings.format, 0s)
-  expect run_with_timer(strokes, settings) == strokes.map(stroke => Event.typed(stroke))
+  expect run(strokes, settings) == strokes.map(stroke => Event.typed(stroke))
 }
 
 test "the application never thinks a key is down once it has come up" (seed: u64) {
   var rng = random.new(seed), down = Set<u8>()
   settings = random_settings(edit rng, allow_typing: each(false, true))
-  for event in run_with_timer(random_stream(edit rng, settings.format), settings) {
+  for event in run(random_stream(edit rng, settings.format), settings) {
     match event {
       :typed(stroke) if stroke.byte < 0x80 => down.add(stroke.byte)
       :typed(stroke) => _ = down.swap_remove(stroke.byte - 0x80)
@@ -689,7 +663,7 @@ test "the application never thinks a key is down once it has come up" (seed: u64
 test "a typed key finds the same Shifts down as it would without the filter" (seed: u64) {
   var rng = random.new(seed), unfiltered = Set<u8>(), filtered = Set<u8>()
   settings = random_settings(edit rng, allow_typing: false)
-  for event in run_with_timer(random_stream(edit rng, settings.format), settings) {
+  for event in run(random_stream(edit rng, settings.format), settings) {
     note_shift(event.stroke(), edit unfiltered)
     :typed(stroke) = event else continue
     note_shift(stroke, edit filtered)
@@ -700,7 +674,7 @@ test "a typed key finds the same Shifts down as it would without the filter" (se
 test "with typing, a key misses only a Shift of the scan that it's typed into" (seed: u64) {
   var rng = random.new(seed), unfiltered = Set<u8>(), filtered = Set<u8>(), scanners = Set<u8>()
   settings = random_settings(edit rng, allow_typing: true)
-  for event in run_with_timer(random_stream(edit rng, settings.format), settings) {
+  for event in run(random_stream(edit rng, settings.format), settings) {
     note_shift(event.stroke(), edit unfiltered)
     match event {
       // A Shift that the typist holds as well isn't only the scanner's.

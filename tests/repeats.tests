@@ -2,7 +2,7 @@
 
 import ../keys { Key }
 import ../wedge { Event, Filter, Format, Settings, Stroke }
-import ./typing { keypress, merged, run, scanner, scans, typed }
+import ./helpers { either_settings, keypress, merged, run, scanner, scans, typed }
 
 const zero: Key = 0x0a
 const two: Key = 0x02
@@ -60,7 +60,7 @@ test "a scanner may press each key before it releases the last" {
     0x82, 0x04, 0x83, 0x02, 0x84, 0x07, 0x82, 0x06, 0x87, 0x01, 0x86, 0x81, 0x41, 0xc1,
   ]
   strokes = List.filled_by(bytes.size, i => Stroke { byte: bytes[i], at: 100ms + 2ms * i })
-  out = run(strokes, Settings { allow_typing: each(false, true) })
+  out = run(strokes, either_settings())
   expect scans(out) == [(12342761, :us)] and typed(out).is_empty()
 }
 

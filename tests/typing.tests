@@ -1,62 +1,27 @@
 // Scans that a person types over.
 
 import ../keys { Key, right_shift }
-import ../playback
-import ../wedge { Event, Filter, Format, Layout, Settings, Stroke }
+import ../wedge { Event, Filter, Format, Settings, Stroke }
+import ./helpers { Output, keypress, merged, run, scanner, scans, timed_events_of, typed }
 
 const a: Key = 0x20
 const s: Key = 0x21
 const j: Key = 0x26
 
-pub fn scanner(text: Str, start: Duration = 100ms, layout: Layout = :us) -> List<Stroke> {
-  playback.strokes(text, layout, start, 2ms)
-}
-
 // Its Enter goes down at 160ms.
 fn the_scan() -> List<Stroke> { scanner("SKI-73513537\n") }
-
-pub fn keypress(key: Key, down_at: Duration, up_at: Duration) -> List<Stroke> {
-  [Stroke.press(key, down_at), Stroke.release(key, up_at)]
-}
-
-pub fn merged(one: [Stroke], other: [Stroke]) -> List<Stroke> {
-  (one + other).sorted_by(stroke => stroke.at)
-}
-
-// An event, and the time of the call that returned it.
-pub data Output { event: Event, at: Duration }
-
-// Feeds the strokes, and advances the clock to each deadline.
-pub fn run(strokes: [Stroke], settings: Settings = Settings {}) -> List<Output> {
-  var filter = Filter.new(settings), out = List<Output>()
-  for i, stroke in strokes {
-    for event in filter.feed(stroke) { out.push(Output { event, at: stroke.at }) }
-    while filter.deadline() is some(deadline) {
-      if strokes.get(i + 1) is some(next) and next.at < deadline { break }
-      for event in filter.advance(deadline) { out.push(Output { event, at: deadline }) }
-    }
-  }
-
-  expect out.map(each => each.event.stroke()) == strokes
-  out
-}
-
-pub fn typed(out: [Output]) -> List<Stroke> {
-  out.filter(each => each.event is :typed(_)).map(each => each.event.stroke())
-}
-
-pub fn scans(out: [Output]) -> List<(Int, Layout)> {
-  out.filter_map(each => if each.event is :scan(scan) { (scan.number, scan.layout) } else { none })
-}
 
 test "a key that's pressed during a scan comes out with it, in its place" {
   key = keypress(a, 131ms, 211ms)
   strokes = merged(the_scan(), key)
   out = run(strokes)
   expect scans(out) == [(73513537, :us)] and typed(out) == key
-  expect out[15..18].map(each => each.event.stroke().at) == [130ms, 131ms, 132ms]
-  expect out[16] == Output { event: :typed(key[0]), at: 160ms }
-  expect out[31].event is :scan(_) and out[31].at == 160ms
+  expect out[15..18].map(event => event.stroke().at) == [130ms, 131ms, 132ms]
+
+  var filter = Filter.new()
+  timed = timed_events_of(edit filter, strokes)
+  expect timed[16] == Output { event: :typed(key[0]), at: 160ms }
+  expect timed[31].event is :scan(_) and timed[31].at == 160ms
 
   expect typed(run(strokes, Settings { allow_typing: false })) == strokes
 }
@@ -65,7 +30,8 @@ test "a key that's pressed just before a scan is passed on as it's fed" {
   key = keypress(a, 90ms, 170ms)
   out = run(merged(the_scan(), key))
   expect scans(out) == [(73513537, :us)] and typed(out) == key
-  expect out[0].at == 90ms
+  var filter = Filter.new()
+  expect filter.feed(key[0]) == [:typed(key[0])]
 }
 
 test "a key that's pressed just before a scan may be the tag's own first one" {
@@ -120,9 +86,12 @@ test "a key waits behind one that could start a tag, until that has been down fo
 test "a repeating Shift is passed on in time, without spoiling a scan" {
   shift = List.filled_by(41, i => Stroke.press(right_shift, 25ms * i))
     + [Stroke.release(right_shift, 1010ms)]
-  out = run(merged(scanner("SKI-73513537\n", 481ms), shift))
+  strokes = merged(scanner("SKI-73513537\n", 481ms), shift)
+  out = run(strokes)
   expect scans(out) == [(73513537, :us)] and typed(out) == shift
-  expect out.all(each => each.at - each.event.stroke().at <= 500ms)
+  var filter = Filter.new()
+  expect timed_events_of(edit filter, strokes)
+    .all(each => each.at - each.event.stroke().at <= 500ms)
 }
 
 test "a person's press doesn't join a scan to the taps before it" {
