@@ -1,3 +1,6 @@
+// The filter's public calls, by subject. Typing over a scan, held keys and changes of format have
+// their own files in tests/.
+
 import ./playback
 import ./queue { capacity }
 import ./tests/helpers { either_settings, keypress, merged, run, scanner, scans, typed }
@@ -10,6 +13,8 @@ fn is_all_typing(strokes: [Stroke], settings: Settings = Settings {}) -> Bool {
   run(strokes, settings) == strokes.map(stroke => Event.typed(stroke))
 }
 
+// Settings.
+
 test "the defaults are the ones that the README gives" {
   expect Filter.new().settings == Settings {
     format: Format { prefix: "SKI-", digits: 8 },
@@ -19,6 +24,19 @@ test "the defaults are the ones that the README gives" {
     allow_typing: true,
   }
 }
+
+test "a slower scanner needs both a longer gap and a longer delay" {
+  // Its presses are up to 36ms apart, and its Enter goes down 552ms after its first press.
+  strokes = playback.strokes("SKI-73513537\n", :french, 100ms, 12ms)
+  defaults = either_settings()
+  expect strokes.size == 48 and is_all_typing(strokes, defaults)
+  expect is_all_typing(strokes, Settings { ..defaults, max_gap: 40ms })
+  all = run(strokes, Settings { ..defaults, max_gap: 40ms, max_hold: 600ms })
+  expect all.filter(event => event is not :swallowed(_))
+    == [:scan(Scan { number: 73513537, layout: :french, enter: Stroke.press(keys.enter, 652ms) })]
+}
+
+// What counts as a scan.
 
 test "a scan in the middle of a name leaves the name whole, on any layout" {
   layout = each(Layout.all)
@@ -50,6 +68,10 @@ test "the tail of a burst isn't a scan, however the start of it was passed on" {
   }
 }
 
+test "a tag that's typed by hand is passed on" {
+  expect is_all_typing(playback.strokes(tag, :us, 0s, 40ms))
+}
+
 test "a barcode that's a tag on another layout is taken for one, unless that layout is left out" {
   strokes = scanner("SKI/12345670\n", 0s)
   expect run(strokes).any(event => event is :scan(scan) and scan.layout is :german)
@@ -57,25 +79,33 @@ test "a barcode that's a tag on another layout is taken for one, unless that lay
   expect is_all_typing(strokes, Settings { layouts: [:us, :french, :czech, :dvorak] })
 }
 
-test "without typing, a key spoils a scan if it's pressed during it, or less than a gap before" {
-  // The scan's presses are from 1000ms to 1060ms.
-  (down_at, is_spoiled) = each((970ms, false), (971ms, true), (1031ms, true))
-  key = playback.strokes("a", :us, down_at, 80ms)
-  strokes = merged(key, scanner(tag, 1s))
-  expect typed(run(strokes, Settings { allow_typing: false }))
-    == if is_spoiled { strokes } else { key }
-  expect typed(run(strokes)) == key
+test "a scan's presses have to be less than a gap apart" {
+  // Each press is two steps after the last.
+  expect numbers(run(playback.strokes("ski-12345670\n", :us, 0s, 15ms - 1us))) == [12345670]
+  expect is_all_typing(playback.strokes("ski-12345670\n", :us, 0s, 15ms))
 }
 
-test "a tag that's typed by hand is passed on" {
-  expect is_all_typing(playback.strokes(tag, :us, 0s, 40ms))
+test "a scan has to take less than the set delay" {
+  // Its Enter goes down at 60ms.
+  expect numbers(run(scanner(tag, 0s), Settings { max_hold: 60ms + 1us })) == [12345670]
+  expect is_all_typing(scanner(tag, 0s), Settings { max_hold: 60ms })
 }
 
-test "a scan may follow another burst's Enter or Tab at once" {
-  other = each("4006381333931\n", "4006381333931\t")
-  all = run(scanner("{other}{tag}SKI-73513537\n", 0s))
-  expect numbers(all) == [12345670, 73513537] and typed(all) == scanner(other, 0s)
+test "the longest tag fits the buffer" {
+  settings = Settings { format: Format { prefix: "SNOWSHOE", digits: 18 } }
+  all = run(scanner("SNOWSHOE999999999999999995\n", 0s, :french), settings)
+  expect numbers(all) == [999_999_999_999_999_995] and typed(all).is_empty()
 }
+
+test "a burst that overflows the buffer is passed on" {
+  // The tag takes 31 strokes up to its Enter, and stray releases fill the rest.
+  strokes = playback.strokes(tag, :us, 0s, 0s)
+  strays = List.filled(capacity - 31, Stroke.release(0x50, 0s))
+  expect numbers(run(strokes[..2] + strays + strokes[2..])) == [12345670]
+  expect is_all_typing(strokes[..2] + strays + strays[..1] + strokes[2..])
+}
+
+// How long strokes wait.
 
 test "a key that can't start a tag isn't held" {
   var filter = Filter.new()
@@ -100,16 +130,100 @@ test "a burst is passed on at its wrong check digit, without waiting for Enter" 
   expect filter.feed(strokes[at]).size == at + 1
 }
 
-test "a scan's presses have to be less than a gap apart" {
-  // Each press is two steps after the last.
-  expect numbers(run(playback.strokes("ski-12345670\n", :us, 0s, 15ms - 1us))) == [12345670]
-  expect is_all_typing(playback.strokes("ski-12345670\n", :us, 0s, 15ms))
+test "a person's Tab is passed on at once, after what was held" {
+  var filter = Filter.new()
+  (s, tab) = (Stroke.press(0x21, 0s), Stroke.press(0x44, 10ms))
+  expect filter.feed(s).is_empty()
+  expect filter.feed(tab) == [:typed(s), :typed(tab)] and filter.deadline() is none
 }
 
-test "a scan has to take less than the set delay" {
-  // Its Enter goes down at 60ms.
-  expect numbers(run(scanner(tag, 0s), Settings { max_hold: 60ms + 1us })) == [12345670]
-  expect is_all_typing(scanner(tag, 0s), Settings { max_hold: 60ms })
+// Enter and Tab.
+
+test "a tag may end with Tab" {
+  tab = [Stroke { byte: 0x44, at: 92ms }, Stroke { byte: 0xc4, at: 94ms }]
+  all = run(scanner("SKI-12345670", 0s, :french) + tab)
+  expect all.filter(event => event is not :swallowed(_))
+    == [:scan(Scan { number: 12345670, layout: :french, enter: tab[0] })]
+}
+
+test "a scan may follow another burst's Enter or Tab at once" {
+  other = each("4006381333931\n", "4006381333931\t")
+  all = run(scanner("{other}{tag}SKI-73513537\n", 0s))
+  expect numbers(all) == [12345670, 73513537] and typed(all) == scanner(other, 0s)
+}
+
+test "scans may follow each other with no pause, however they end" {
+  all = run(scanner("SKI-73513537\tSKI-12345670\n\nSKI-73513537\t", 0s))
+  expect numbers(all) == [73513537, 12345670, 73513537] and typed(all).is_empty()
+}
+
+test "both Enters of a burst that isn't a scan are passed on" {
+  expect is_all_typing(scanner("SKI-73513538\n\n", 0s))
+}
+
+test "the Tab and the Enter of a burst that isn't a scan are passed on" {
+  expect is_all_typing(scanner("SKI-73513538\t\n", 0s))
+}
+
+// A scan's extra Enter.
+
+test "a scanner's second Enter is swallowed as it's fed" {
+  // The first Enter goes down at 60ms.
+  strokes = scanner("SKI-73513537\n\n", 0s)
+  var filter = Filter.new()
+  for stroke in strokes[..30] { expect filter.feed(stroke).is_empty() }
+  scanned = copy filter.feed(strokes[30])
+  enter = Stroke.press(keys.enter, 60ms)
+  expect scanned.last() == :scan(Scan { number: 73513537, layout: :us, enter })
+  expect typed(scanned).is_empty()
+  expect strokes[31..].map(stroke => stroke.at) == [62ms, 64ms, 66ms]
+  for stroke in strokes[31..] { expect filter.feed(stroke) == [:swallowed(stroke)] }
+}
+
+test "a scan takes only one more Enter" {
+  all = run(scanner("SKI-73513537\n\n\n", 0s))
+  expect numbers(all) == [73513537] and typed(all) == scanner("\n", 68ms)
+}
+
+test "a scan that ends with Tab takes one Enter, and no scan takes a further Tab" {
+  (ending, further) = each(("\t\n", ""), ("\t", "\t"), ("\n", "\t"), ("\t\n", "\n"))
+  scanned = scanner("SKI-12345670{ending}", 0s, :french)
+  rest = scanner(further, 2ms * scanned.size)
+  all = run(scanned + rest)
+  scan = Scan { number: 12345670, layout: :french, enter: scanned[46] }
+  expect all.filter(event => event is :scan(_)) == [:scan(scan)] and typed(all) == rest
+}
+
+test "a second Enter has to be less than a gap after the first, whatever the driver calls between" {
+  (down_at, is_swallowed) = each((89ms, true), (90ms - 1us, true), (90ms, false), (59ms, false))
+  var filter = Filter.new()
+  for stroke in scanner("SKI-73513537\n", 0s) { _ = filter.feed(stroke) }
+  expect filter.advance(80ms).is_empty() and filter.deadline() is none
+  if each(false, true) { expect filter.flush().is_empty() }
+  for stroke in keypress(keys.enter, down_at, 150ms) {
+    expect filter.feed(stroke) == [if is_swallowed { :swallowed(stroke) } else { :typed(stroke) }]
+  }
+}
+
+test "an Enter is passed on if any other press came after the scan" {
+  // A is passed on at once, and S and Shift are held.
+  key: keys.Key = each(0x20, 0x21, keys.left_shift)
+  typing = playback.strokes("\n", :us, 80ms, 5ms)
+  between = keypress(key, 70ms, 75ms)
+  all = run(scanner("SKI-73513537\n", 0s) + between + typing)
+  expect numbers(all) == [73513537] and typed(all) == between + typing
+}
+
+// Keys and Shifts that are down during a scan.
+
+test "without typing, a key spoils a scan if it's pressed during it, or less than a gap before" {
+  // The scan's presses are from 1000ms to 1060ms.
+  (down_at, is_spoiled) = each((970ms, false), (971ms, true), (1031ms, true))
+  key = playback.strokes("a", :us, down_at, 80ms)
+  strokes = merged(key, scanner(tag, 1s))
+  expect typed(run(strokes, Settings { allow_typing: false }))
+    == if is_spoiled { strokes } else { key }
+  expect typed(run(strokes)) == key
 }
 
 test "a typist's key that's down as a scan starts doesn't spoil it, and still comes up" {
@@ -151,19 +265,7 @@ test "a scanner may keep Shift down until after its Enter or Tab" {
   expect numbers(all) == [12345670] and typed(all) == shift
 }
 
-test "the longest tag fits the buffer" {
-  settings = Settings { format: Format { prefix: "SNOWSHOE", digits: 18 } }
-  all = run(scanner("SNOWSHOE999999999999999995\n", 0s, :french), settings)
-  expect numbers(all) == [999_999_999_999_999_995] and typed(all).is_empty()
-}
-
-test "a burst that overflows the buffer is passed on" {
-  // The tag takes 31 strokes up to its Enter, and stray releases fill the rest.
-  strokes = playback.strokes(tag, :us, 0s, 0s)
-  strays = List.filled(capacity - 31, Stroke.release(0x50, 0s))
-  expect numbers(run(strokes[..2] + strays + strokes[2..])) == [12345670]
-  expect is_all_typing(strokes[..2] + strays + strays[..1] + strokes[2..])
-}
+// A clock that's set back.
 
 test "a clock that's set back doesn't strand a key, or stop the next scan" {
   var filter = Filter.new()
@@ -179,89 +281,4 @@ test "a clock that's set back ends the burst, even if a release is the first to 
   key = keypress(0x20, 1s, 0s)
   all = run(key + scanner(tag, 1010ms))
   expect numbers(all) == [12345670] and typed(all) == key
-}
-
-test "a scanner's second Enter is swallowed as it's fed" {
-  // The first Enter goes down at 60ms.
-  strokes = scanner("SKI-73513537\n\n", 0s)
-  var filter = Filter.new()
-  for stroke in strokes[..30] { expect filter.feed(stroke).is_empty() }
-  scanned = copy filter.feed(strokes[30])
-  enter = Stroke.press(keys.enter, 60ms)
-  expect scanned.last() == :scan(Scan { number: 73513537, layout: :us, enter })
-  expect typed(scanned).is_empty()
-  expect strokes[31..].map(stroke => stroke.at) == [62ms, 64ms, 66ms]
-  for stroke in strokes[31..] { expect filter.feed(stroke) == [:swallowed(stroke)] }
-}
-
-test "a scan takes only one more Enter" {
-  all = run(scanner("SKI-73513537\n\n\n", 0s))
-  expect numbers(all) == [73513537] and typed(all) == scanner("\n", 68ms)
-}
-
-test "a second Enter has to be less than a gap after the first, whatever the driver calls between" {
-  (down_at, is_swallowed) = each((89ms, true), (90ms - 1us, true), (90ms, false), (59ms, false))
-  var filter = Filter.new()
-  for stroke in scanner("SKI-73513537\n", 0s) { _ = filter.feed(stroke) }
-  expect filter.advance(80ms).is_empty() and filter.deadline() is none
-  if each(false, true) { expect filter.flush().is_empty() }
-  for stroke in keypress(keys.enter, down_at, 150ms) {
-    expect filter.feed(stroke) == [if is_swallowed { :swallowed(stroke) } else { :typed(stroke) }]
-  }
-}
-
-test "an Enter is passed on if any other press came after the scan" {
-  // A is passed on at once, and S and Shift are held.
-  key: keys.Key = each(0x20, 0x21, keys.left_shift)
-  typing = playback.strokes("\n", :us, 80ms, 5ms)
-  between = keypress(key, 70ms, 75ms)
-  all = run(scanner("SKI-73513537\n", 0s) + between + typing)
-  expect numbers(all) == [73513537] and typed(all) == between + typing
-}
-
-test "both Enters of a burst that isn't a scan are passed on" {
-  expect is_all_typing(scanner("SKI-73513538\n\n", 0s))
-}
-
-test "a tag may end with Tab" {
-  tab = [Stroke { byte: 0x44, at: 92ms }, Stroke { byte: 0xc4, at: 94ms }]
-  all = run(scanner("SKI-12345670", 0s, :french) + tab)
-  expect all.filter(event => event is not :swallowed(_))
-    == [:scan(Scan { number: 12345670, layout: :french, enter: tab[0] })]
-}
-
-test "a scan that ends with Tab takes one Enter, and no scan takes a further Tab" {
-  (ending, further) = each(("\t\n", ""), ("\t", "\t"), ("\n", "\t"), ("\t\n", "\n"))
-  scanned = scanner("SKI-12345670{ending}", 0s, :french)
-  rest = scanner(further, 2ms * scanned.size)
-  all = run(scanned + rest)
-  scan = Scan { number: 12345670, layout: :french, enter: scanned[46] }
-  expect all.filter(event => event is :scan(_)) == [:scan(scan)] and typed(all) == rest
-}
-
-test "scans may follow each other with no pause, however they end" {
-  all = run(scanner("SKI-73513537\tSKI-12345670\n\nSKI-73513537\t", 0s))
-  expect numbers(all) == [73513537, 12345670, 73513537] and typed(all).is_empty()
-}
-
-test "the Tab and the Enter of a burst that isn't a scan are passed on" {
-  expect is_all_typing(scanner("SKI-73513538\t\n", 0s))
-}
-
-test "a person's Tab is passed on at once, after what was held" {
-  var filter = Filter.new()
-  (s, tab) = (Stroke.press(0x21, 0s), Stroke.press(0x44, 10ms))
-  expect filter.feed(s).is_empty()
-  expect filter.feed(tab) == [:typed(s), :typed(tab)] and filter.deadline() is none
-}
-
-test "a slower scanner needs both a longer gap and a longer delay" {
-  // Its presses are up to 36ms apart, and its Enter goes down 552ms after its first press.
-  strokes = playback.strokes("SKI-73513537\n", :french, 100ms, 12ms)
-  defaults = either_settings()
-  expect strokes.size == 48 and is_all_typing(strokes, defaults)
-  expect is_all_typing(strokes, Settings { ..defaults, max_gap: 40ms })
-  all = run(strokes, Settings { ..defaults, max_gap: 40ms, max_hold: 600ms })
-  expect all.filter(event => event is not :swallowed(_))
-    == [:scan(Scan { number: 73513537, layout: :french, enter: Stroke.press(keys.enter, 652ms) })]
 }
