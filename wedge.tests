@@ -105,6 +105,35 @@ test "a burst that overflows the buffer is passed on" {
   expect is_all_typing(strokes[..2] + strays + strays[..1] + strokes[2..])
 }
 
+// A scanner that's set up wrongly, or timed wrongly.
+
+test "a tag may be in small letters, but may not have a code before it" {
+  settings = either_settings()
+  small = run(scanner("ski-73513537\n", layout: :french), settings)
+  expect scans(small) == [(73513537, :french)] and typed(small).is_empty()
+
+  coded = scanner("]C0SKI-73513537\n")
+  expect coded.size == 40 and is_all_typing(coded, settings)
+}
+
+test "a line feed that's sent as Ctrl+J is passed on" {
+  bytes: List<u8> = [0x50, 0x26, 0xa6, 0xd0]
+  line_feed = List.filled_by(bytes.size, i => Stroke { byte: bytes[i], at: 164ms + 2ms * i })
+  all = run(scanner("SKI-73513537\n") + line_feed, either_settings())
+  expect scans(all) == [(73513537, :us)] and typed(all) == line_feed
+}
+
+test "strokes that are timed late can cut a tag out of a longer barcode" {
+  var strokes = scanner("WATERSKI-12345670\n")
+  for edit stroke in strokes {
+    if 140ms <= stroke.at <= 164ms { stroke.at = 164ms }
+  }
+
+  all = run(strokes, either_settings())
+  expect scans(all) == [(12345670, :us)] and typed(all) == scanner("WATER")
+  expect typed(all).size == 20
+}
+
 // How long strokes wait.
 
 test "a key that can't start a tag isn't held" {
@@ -281,4 +310,16 @@ test "a clock that's set back ends the burst, even if a release is the first to 
   key = keypress(0x20, 1s, 0s)
   all = run(key + scanner(tag, 1010ms))
   expect numbers(all) == [12345670] and typed(all) == key
+}
+
+test "advancing a clock that's set back leaves a key held until its old deadline" {
+  var filter = Filter.new(either_settings())
+  press = Stroke.press(0x21, 1s)
+  expect filter.feed(press).is_empty()
+  for now in [0s, 1029ms] {
+    expect filter.advance(now).is_empty()
+    expect filter.deadline() == 1030ms and filter.held() == [press]
+  }
+
+  expect filter.flush() == [:typed(press)] and filter.deadline() is none
 }

@@ -117,6 +117,25 @@ test "a change may pass on only some of what's held" {
   expect filter.set_format(boots) == [:typed(presses[0])] and filter.deadline() == 40ms
 }
 
+test "a change may leave a deadline that has passed already" {
+  var filter =
+    Filter.new(Settings { ..either_settings(), format: Format { prefix: "", digits: 8 } })
+  presses = [Stroke.press(0x01, 0s), Stroke.press(0x02, 20ms)]
+  for stroke in presses { expect filter.feed(stroke).is_empty() }
+  expect filter.advance(40ms).is_empty() and filter.deadline() == 50ms
+
+  both = presses.map(stroke => Event.typed(stroke))
+  format = Format { prefix: "1-", digits: 8 }
+  if filter.settings.allow_typing {
+    expect filter.set_format(format).is_empty() and filter.deadline() == 30ms
+    expect filter.advance(40ms) == both
+  } else {
+    expect filter.set_format(format) == both
+  }
+
+  expect filter.deadline() is none
+}
+
 test "a scan's last strokes stay out of the form if it moves on as soon as the scan is reported" {
   // The scan is reported at its 31st stroke, and the next follows with no pause.
   ski = scanner("SKI-73513537" + each("\n", "\n\n", "\t", "\t\n"), 0s)

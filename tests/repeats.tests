@@ -1,6 +1,6 @@
 // Keys that are held down until they repeat.
 
-import ../keys { Key }
+import ../keys { Key, right_shift }
 import ../wedge { Event, Filter, Format, Settings, Stroke }
 import ./helpers { either_settings, keypress, merged, run, scanner, scans, typed }
 
@@ -46,6 +46,28 @@ test "a scan that loses the release between two equal digits is passed on" {
   strokes = scanner("4006381333931\n").filter(stroke => stroke != Stroke.release(zero, 106ms))
   out = run(strokes, no_prefix(13, allow_typing: each(false, true)))
   expect scans(out).is_empty() and typed(out) == strokes and strokes.size == 27
+}
+
+test "a lost release makes no repeat if a Shift goes down before the next digit" {
+  settings = either_settings()
+  french = scanner("SKI-00000000\n", layout: :french)
+    .filter(stroke => stroke != Stroke.release(zero, 132ms))
+  out = run(french, settings)
+  expect scans(out) == [(0, :french)] and typed(out).is_empty() and french.size == 47
+
+  us = scanner("SKI-00000000\n").filter(stroke => stroke != Stroke.release(zero, 130ms))
+  expect typed(run(us, settings)) == us and us.size == 31
+}
+
+test "a Shift's repeats wait for the set delay, and with typing the last could still start a scan" {
+  var filter = Filter.new(either_settings())
+  presses = List.filled_by(20, i => Stroke.press(right_shift, 25ms * i))
+  for press in presses { expect filter.feed(press).is_empty() }
+  expect filter.deadline() == 500ms
+
+  (count, deadline) = if filter.settings.allow_typing { (19, some(505ms)) } else { (20, none) }
+  expect filter.advance(500ms) == presses[..count].map(press => Event.typed(press))
+  expect filter.held() == presses[count..] and filter.deadline() == deadline
 }
 
 test "a scan is still read while a person's key repeats" {
