@@ -80,6 +80,21 @@ fn KeyState.after_scanned_press(self) -> KeyState {
 
 // The claims are written in terms of these definitions, which are never compiled.
 
+// Whether the events are for the first of the strokes, one each and in order, and the rest are
+// held.
+pub spec fn comes_out_in_order(strokes: [Stroke], out: [Event], held: [Stroke]) -> Bool {
+  out.size + held.size == strokes.size
+    and (every i, event in out { event.stroke() == strokes[i] })
+    and every i, stroke in held { stroke == strokes[out.size + i] }
+}
+
+// A release may go either way, since it follows its press.
+pub spec fn types_every_press(out: [Event]) -> Bool {
+  every event in out {
+    event is :typed(_) or (event is :swallowed(stroke) and not stroke.is_press())
+  }
+}
+
 // A release is swallowed only if it follows a scan's press, and leaves no key stuck down.
 pub spec fn swallows_only_scanners_releases(sent: [Event]) -> Bool {
   last = sent.last() else return true

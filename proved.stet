@@ -2,17 +2,16 @@
 // filter's public calls as a driver would.
 
 import ./bursts { ends_only_once, goes_on, has_ended, has_repeat }
+import ./events { comes_out_in_order }
 import ./guesses { a_scan_is_a_start, picked, runs_forward, scanners_picks, without_persons }
 import ./keys { Key, enter }
 import ./reading { a_misfit_is_final, layouts_agree_on_the_number, text_of }
+import ./scans { could_be_scan, first_fit, is_fast, is_one_scan, is_whole_scan }
 import ./taps { is_owned_by, is_tap }
 import ./typing {
   a_scan_has_one_start, could_be_typed_over, is_typed_over_scan, it_could_before, may_start_at,
 }
-import ./wedge {
-  Event, Filter, Format, Layout, Settings, Stroke, comes_out_in_order, could_be_scan, first_fit,
-  is_fast, is_one_scan, is_whole_scan,
-}
+import ./wedge { Event, Filter, Format, Layout, Settings, Stroke }
 
 // A clean scan is always recognized, whatever the filter was given before it, and however often the
 // clock is advanced on the way. `ticks` has the times that `advance` is given after each stroke but

@@ -2,7 +2,8 @@
 
 import ./bursts { ends_only_once, goes_on, is_ending, last_press_in }
 import ./events {
-  Event, has_true_shifts, misses_only_scanners_shifts, scan_end_in, types_with_true_shifts,
+  Event, has_true_shifts, misses_only_scanners_shifts, scan_end_in, types_every_press,
+  types_with_true_shifts,
 }
 import ./guesses {
   a_later_tap_follows_one, a_scan_starts_with_a_fit, a_start_was_one_before,
@@ -12,10 +13,11 @@ import ./guesses {
 import ./keys { Stroke }
 import ./queue { Queue }
 import ./reading { an_ending_completes, text_of }
+import ./scans { first_fit, is_fast }
+import ./settings { Settings }
 import ./taps {
   PassedOn, ends_burst, has_tap_before, is_tap, more_strokes_keep_a_tap, an_ending_adds_no_tap,
 }
-import ./wedge { Settings, first_fit, is_fast, types_every_press }
 
 // What became of the latest stroke: it's held until a deadline, it ended a scan, or it has come out
 // in some other way.

@@ -26,17 +26,18 @@ import ./bursts {
   burst_with, ends_only_once, goes_on, has_ended, has_repeat, is_ending, last_press_in,
 }
 import ./events {
-  has_true_shifts, misses_only_scanners_shifts, scan_end_in, swallows_all_scanners_releases,
-  swallows_only_scanners_releases, types_with_true_shifts,
+  comes_out_in_order, has_true_shifts, misses_only_scanners_shifts, scan_end_in,
+  swallows_all_scanners_releases, swallows_only_scanners_releases, types_every_press,
+  types_with_true_shifts,
 }
 import ./guesses { a_scan_starts_with_a_fit, a_start_is_recent, could_start_scan_until }
 import ./keys
 import ./layouts
 import ./queue { Queue }
-import ./reading {
-  Reading, a_misfit_is_final, fits, fits_none, only_an_ending_types_one, read_on_first_fit, text_of,
-}
+import ./reading { Reading, fits_none, only_an_ending_types_one, read_on_first_fit }
 import ./repeats { contains_repeat, ends_with_repeat }
+import ./scans { could_be_scan, is_fast, is_one_scan, is_whole_scan }
+import ./settings
 import ./tags
 import ./taps { PassedOn, ends_burst }
 import ./typing {
@@ -50,20 +51,10 @@ pub type Format = tags.Format
 pub type Event = events.Event
 pub type Scan = events.Scan
 
-pub type Delay = Duration where it > 0s
-pub type Layouts = List<Layout> where it.size > 0
-
-pub data Settings {
-  format: Format = Format {},
-  // The layouts that the scanner may be set to, in the order to try them.
-  layouts: Layouts = Layout.all,
-  // A pause this long between two presses ends a burst.
-  max_gap: Delay = 30ms,
-  // No stroke is held longer than this, so a scan has to take less.
-  max_hold: Delay = 500ms,
-  // Whether a scan is read even if a person presses keys during it, or just before it.
-  allow_typing: Bool = true,
-}
+// settings.stet lists the settings and their defaults.
+pub type Settings = settings.Settings
+pub type Delay = settings.Delay
+pub type Layouts = settings.Layouts
 
 // Why strokes are held. Either the whole burst is a tag so far, or some of its taps could be one
 // until a deadline.
@@ -464,47 +455,6 @@ fn Filter.is_in_burst(self, at: Duration) -> Bool {
 
 // The claims are written in terms of these definitions, which are never compiled.
 
-// Whether the events are for the first of the strokes, one each and in order, and the rest are
-// held.
-internal spec fn comes_out_in_order(strokes: [Stroke], out: [Event], held: [Stroke]) -> Bool {
-  out.size + held.size == strokes.size
-    and (every i, event in out { event.stroke() == strokes[i] })
-    and every i, stroke in held { stroke == strokes[out.size + i] }
-}
-
-// A release may go either way, since it follows its press.
-internal spec fn types_every_press(out: [Event]) -> Bool {
-  every event in out {
-    event is :typed(_) or (event is :swallowed(stroke) and not stroke.is_press())
-  }
-}
-
-// Whether the events are a scan of the whole burst, which is fast and types a valid tag with the
-// number that's reported, on the first layout that fits.
-internal spec fn is_whole_scan(out: [Event], burst: [Stroke], settings: Settings) -> Bool {
-  is_one_scan(out)
-    and out.last() is some(:scan(scan))
-    and is_fast(burst, settings)
-    and settings.layouts.has(scan.layout)
-    and first_fit(burst, settings) == scan.layout
-    and settings.format.is_tag(text_of(burst, scan.layout), scan.number)
-}
-
-// A scan takes all of its presses, apart from a Shift that's still down at its end.
-internal spec fn is_one_scan(out: [Event]) -> Bool {
-  out.last() is some(:scan(_)) and every i, event in out[..out.size - 1] {
-    event is :swallowed(_)
-      or (event is :typed(stroke) and (not stroke.is_press() or is_last_of_a_shift(out, i)))
-  }
-}
-
-// Whether this event is for a Shift, and no later one is for the same key.
-spec fn is_last_of_a_shift(out: [Event], at: Int) -> Bool {
-  event = out.get(at) else return false
-  stroke = event.stroke()
-  stroke.is_shift() and every i in at + 1..out.size { out[i].stroke().key() != stroke.key() }
-}
-
 // Whether the stroke presses Enter less than a gap after a scan, and no press has come between
 // them. With typing, a person's presses may have, if they don't make a scan of their own with it.
 spec fn Filter.is_scans_extra_enter(self, stroke: Stroke) -> Bool {
@@ -552,42 +502,12 @@ internal spec fn Filter.open_scan_end(self) -> Duration? {
   if @held().is_empty() { scan_end_in(@queue.sent()) } else { none }
 }
 
-// Whether the burst is still short and quick enough, has no repeat, and is a tag so far on one of
-// the layouts.
-internal spec fn could_be_scan(burst: [Stroke], settings: Settings) -> Bool {
-  burst.size <= 128
-    and is_fast(burst, settings)
-    and not has_repeat(burst)
-    and first_fit(burst, settings) is not none
-}
-
-internal spec fn first_fit(burst: [Stroke], settings: Settings) -> Layout? {
-  settings.layouts[try settings.layouts.find_where(layout => fits(burst, settings.format, layout))]
-}
-
 // Nothing has waited for `max_hold`, and nothing waits once the keys have been quiet for `max_gap`.
 spec fn Filter.holds_nothing_overdue(self, now: Duration) -> Bool {
   (every stroke in @held() { now - stroke.at < @settings.max_hold })
     and if not @held().is_empty() {
       last_press_in(@held()) is some(at) and now - at < @settings.max_gap
     }
-}
-
-// Whether the strokes begin with a press, and each later one is within `max_gap` of the press
-// before it and within `max_hold` of the first.
-internal spec fn is_fast(strokes: [Stroke], settings: Settings) -> Bool {
-  claim if result { last_press_in(strokes) is some(at) and at >= strokes[0].at }
-  claim if result {
-    every stroke in strokes { stroke.at >= strokes[0].at }
-  }
-
-  last = strokes.last() else return false
-  before = strokes[..strokes.size - 1]
-  if before.size == 0 { return last.is_press() }
-  is_fast(before, settings)
-    and last.at - strokes[0].at < settings.max_hold
-    and last_press_in(before) is some(at)
-    and 0s <= last.at - at < settings.max_gap
 }
 
 // If one more stroke leaves a scan possible, it was possible just before.
