@@ -1,6 +1,35 @@
-// What a burst is. The claims are written in terms of these definitions, which are never compiled.
+// What a burst is: where it ends, and whether a key that's held down repeats in it.
 
-import ./keys { Stroke }
+import ./keys { Stroke, enter, tab }
+
+pub fn ends_burst(stroke: Stroke) -> Bool { stroke.byte == enter or stroke.byte == tab }
+
+// A scanner releases a key before it presses the same one again, so a burst that has a repeat isn't
+// a scan as a whole.
+pub fn ends_with_repeat(burst: [Stroke]) -> Bool {
+  claim result == (burst.last() is some(last) and is_repeat(last, burst[..burst.size - 1]))
+
+  press = burst.last() else return false
+  if not press.is_press() or press.is_shift() { return false }
+  before = burst[..burst.size - 1]
+  for stroke in reverse before {
+    if stroke.is_press() or stroke.key() == press.key() { return stroke.byte == press.byte }
+  }
+
+  false
+}
+
+pub fn contains_repeat(burst: [Stroke]) -> Bool {
+  claim result == has_repeat(burst)
+
+  for i in reverse 0..burst.size {
+    if ends_with_repeat(burst[..i + 1]) { return true }
+  }
+
+  false
+}
+
+// The claims are written in terms of these definitions, which are never compiled.
 
 // Returns the burst that's under way after one more stroke. A release can't start one.
 pub spec fn burst_with(burst: [Stroke], stroke: Stroke, max_gap: Duration) -> [Stroke] {

@@ -9,13 +9,13 @@
 
 part proofs/guesses
 
-import ./bursts { ends_only_once, is_ending, last_press_in }
+import ./bursts { ends_burst, ends_only_once, is_ending, last_press_in }
 import ./keys { Key, Stroke, left_shift, right_shift }
 import ./layouts { Layout, a_char_has_one_key, key_for }
 import ./reading { Reading, a_misfit_is_final, fits, is_down, text_of }
 import ./scans { could_be_scan, first_fit, is_fast }
 import ./settings { Settings }
-import ./taps { Owner, ends_burst, is_owned_by, is_tap, more_strokes_keep_a_tap, owner, owner_of }
+import ./taps { Owner, is_owned_by, is_tap, more_strokes_keep_a_tap, owner, owner_of }
 
 // The pivot's position, and whether each Shift that's still down is taken for a tap.
 type Guess { pivot: Size, takes_left_shift: Bool, takes_right_shift: Bool }

@@ -1,8 +1,8 @@
 // Tells a scanner's presses from a person's. A scanner taps its keys, and a person's stay down
 // longer.
 
-import ./bursts { is_ending }
-import ./keys { Key, Stroke, enter, key_count, tab }
+import ./bursts { ends_burst, is_ending }
+import ./keys { Key, Stroke, key_count }
 
 // A press is `undecided` while its key is still down, and no Enter or Tab has come since.
 pub type Owner = scanner | person | undecided
@@ -24,8 +24,6 @@ pub fn owner(press: Stroke, later: [Stroke], max_gap: Duration) -> Owner {
 
   :undecided
 }
-
-pub fn ends_burst(stroke: Stroke) -> Bool { stroke.byte == enter or stroke.byte == tab }
 
 // Remembers the taps among the strokes of a burst that have been passed on, since a tag that comes
 // straight after a tap is only the tail of something longer.

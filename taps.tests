@@ -1,4 +1,4 @@
-import ./keys { left_shift, right_shift }
+import ./keys { enter, left_shift, right_shift, tab }
 
 const a: Key = 0x20
 const s: Key = 0x21

@@ -1,6 +1,6 @@
 // Finds a scan among held strokes that aren't one as a whole, by leaving out a person's presses.
 
-import ./bursts { ends_only_once, goes_on, is_ending, last_press_in }
+import ./bursts { ends_burst, ends_only_once, goes_on, is_ending, last_press_in }
 import ./events {
   Event, has_true_shifts, misses_only_scanners_shifts, scan_end_in, types_every_press,
   types_with_true_shifts,
@@ -15,9 +15,7 @@ import ./queue { Queue }
 import ./reading { an_ending_completes, text_of }
 import ./scans { first_fit, is_fast }
 import ./settings { Settings }
-import ./taps {
-  PassedOn, ends_burst, has_tap_before, is_tap, more_strokes_keep_a_tap, an_ending_adds_no_tap,
-}
+import ./taps { PassedOn, has_tap_before, is_tap, more_strokes_keep_a_tap, an_ending_adds_no_tap }
 
 // What became of the latest stroke: it's held until a deadline, it ended a scan, or it has come out
 // in some other way.

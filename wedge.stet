@@ -23,7 +23,8 @@ pub module
 must not panic
 
 import ./bursts {
-  burst_with, ends_only_once, goes_on, has_ended, has_repeat, is_ending, last_press_in,
+  burst_with, contains_repeat, ends_burst, ends_only_once, ends_with_repeat, goes_on, has_ended,
+  has_repeat, is_ending, last_press_in,
 }
 import ./events {
   comes_out_in_order, has_true_shifts, misses_only_scanners_shifts, scan_end_in,
@@ -35,11 +36,10 @@ import ./keys
 import ./layouts
 import ./queue { Queue }
 import ./reading { Reading, fits_none, only_an_ending_types_one, read_on_first_fit }
-import ./repeats { contains_repeat, ends_with_repeat }
 import ./scans { could_be_scan, is_fast, is_one_scan, is_whole_scan }
 import ./settings
 import ./tags
-import ./taps { PassedOn, ends_burst }
+import ./taps { PassedOn }
 import ./typing {
   could_be_typed_over, is_typed_over_scan, it_could_before, may_start_at, has_no_tap, sift,
   skip_typing, the_last_press_is_kept,
