@@ -12,8 +12,9 @@ part proofs/guesses
 import ./bursts { ends_burst, ends_only_once, is_ending, last_press_in }
 import ./keys { Key, Stroke, left_shift, right_shift }
 import ./layouts { Layout, a_char_has_one_key, key_for }
+import ./queue { capacity }
 import ./reading { Reading, a_misfit_is_final, fits, is_down, text_of }
-import ./scans { could_be_scan, first_fit, is_fast }
+import ./scans { could_be_scan, first_fit, is_fast, max_scan_size }
 import ./settings { Settings }
 import ./taps { Owner, is_owned_by, is_tap, more_strokes_keep_a_tap, owner, owner_of }
 
@@ -21,7 +22,8 @@ import ./taps { Owner, is_owned_by, is_tap, more_strokes_keep_a_tap, owner, owne
 type Guess { pivot: Size, takes_left_shift: Bool, takes_right_shift: Bool }
 
 // Some strokes, and whose each press is, by its position.
-type Judged { strokes: [Stroke], max_gap: Duration, owners: [Owner; 128] } where strokes.size <= 128
+type Judged { strokes: [Stroke], max_gap: Duration, owners: [Owner; capacity] }
+  where strokes.size <= capacity
   claim every i, stroke in @strokes {
     if stroke.is_press() { @owners[i] == owner_of(stroke, @strokes[i + 1..], @max_gap) }
   }
@@ -29,7 +31,7 @@ type Judged { strokes: [Stroke], max_gap: Duration, owners: [Owner; 128] } where
 // Returns the moment from which no scan could start with the first of these strokes, if no more
 // come. Returns none if that's so already. They're the latest strokes of a burst.
 pub fn deadline_of_taps(strokes: [Stroke], now: Duration, settings: Settings) -> Duration? {
-  proved require strokes.size <= 128
+  proved require strokes.size <= capacity
 
   claim could_start_scan(strokes, now, settings) == (result is not none)
   claim if result is some(deadline) {
@@ -74,7 +76,7 @@ pub fn deadline_of_taps(strokes: [Stroke], now: Duration, settings: Settings) ->
 
 // Reads strokes that end with Enter or Tab, which leaves nothing to guess.
 pub fn read_taps(strokes: [Stroke], settings: Settings) -> Reading? {
-  require 0 < strokes.size <= 128
+  require 0 < strokes.size <= capacity
   proved require is_ending(strokes[strokes.size - 1])
 
   spec own = without_persons(strokes, settings.max_gap)
@@ -112,11 +114,11 @@ fn is_in_order(strokes: [Stroke], now: Duration) -> Bool {
 
 // Every guess needs these, and finding one can take a look at all of the later strokes.
 fn judge(strokes: [Stroke], max_gap: Duration) -> Judged {
-  require strokes.size <= 128
+  require strokes.size <= capacity
 
   claim result.strokes == strokes and result.max_gap == max_gap
 
-  var owners: [Owner; 128] = [:undecided; 128]
+  var owners: [Owner; capacity] = [:undecided; capacity]
   for i, stroke in strokes {
     if stroke.is_press() { owners[i] = owner(stroke, strokes[i + 1..], max_gap) }
   }
@@ -239,7 +241,7 @@ fn Guess.takes(self, stroke: Stroke, at: Size, whose: Owner, is_needed: Bool) ->
 // Whether the keys that are down could still come up in such a way that the taps are fast, begin
 // with the first stroke, and type the start of a tag.
 pub spec fn could_start_scan(strokes: [Stroke], now: Duration, settings: Settings) -> Bool {
-  0 < strokes.size <= 128
+  0 < strokes.size <= max_scan_size
     and runs_forward(strokes, now)
     and now < strokes[0].at + settings.max_hold
     and any picks: [Bool] {

@@ -71,18 +71,20 @@ fn level(rows: [Str; 4]) -> Level {
   typed
 }
 
+const ascii_count = 128
+
 // No two keys of a layout type the same character, in either case.
 internal proof fn a_char_has_one_key(layout: Layout, key: Key, is_shifted: Bool) {
-  claim if layout.char(key, is_shifted) is some(char) and Int(char) < 128 {
+  claim if layout.char(key, is_shifted) is some(char) and Int(char) < ascii_count {
     key_for(layout, char.lower_ascii()) == key
   }
 }
 
 internal spec fn key_for(layout: Layout, char: Char) -> Key? {
-  if Int(char) < 128 { keys_by_char[Int(layout)][Int(char)] } else { none }
+  if Int(char) < ascii_count { keys_by_char[Int(layout)][Int(char)] } else { none }
 }
 
-const keys_by_char: [[Key?; 128]; 5] = [
+const keys_by_char: [[Key?; ascii_count]; 5] = [
   keys_of(:us),
   keys_of(:german),
   keys_of(:french),
@@ -90,13 +92,13 @@ const keys_by_char: [[Key?; 128]; 5] = [
   keys_of(:dvorak),
 ]
 
-fn keys_of(layout: Layout) -> [Key?; 128] {
-  var found: [Key?; 128] = [none; 128]
+fn keys_of(layout: Layout) -> [Key?; ascii_count] {
+  var found: [Key?; ascii_count] = [none; ascii_count]
   for level in chars[Int(layout)] {
     for key, typed in level {
       char = typed else continue
       code = Int(char.lower_ascii())
-      if code < 128 { found[code] = u8(key) }
+      if code < ascii_count { found[code] = u8(key) }
     }
   }
 

@@ -8,7 +8,7 @@ import ./events { comes_out_in_order }
 import ./guesses { a_scan_is_a_start, picked, runs_forward, scanners_picks, without_persons }
 import ./keys { Key, enter }
 import ./reading { a_misfit_is_final, layouts_agree_on_the_number, text_of }
-import ./scans { could_be_scan, first_fit, is_fast, is_one_scan, is_whole_scan }
+import ./scans { could_be_scan, first_fit, is_fast, is_one_scan, is_whole_scan, max_scan_size }
 import ./taps { is_owned_by, is_tap }
 import ./typing {
   a_scan_has_one_start, could_be_typed_over, is_typed_over_scan, it_could_before, may_start_at,
@@ -300,7 +300,7 @@ spec fn is_clean_scan(strokes: [Stroke], settings: Settings, layout: Layout, num
 
 // Whether the strokes are one quick burst, which types the tag with this number on a listed layout.
 spec fn is_quick_tag(strokes: [Stroke], settings: Settings, layout: Layout, number: Int) -> Bool {
-  2 <= strokes.size <= 128
+  2 <= strokes.size <= max_scan_size
     and strokes[0].is_press()
     and has_ended(strokes)
     and (every i in 1..strokes.size {
@@ -319,7 +319,7 @@ spec fn is_clean_without_persons(
   layout: Layout,
   number: Int,
 ) -> Bool {
-  2 <= strokes.size <= 128
+  2 <= strokes.size <= max_scan_size
     and is_tap(strokes, 0, settings.max_gap)
     and has_ended(strokes)
     and ends_only_once(strokes)

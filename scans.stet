@@ -7,10 +7,14 @@ import ./layouts { Layout }
 import ./reading { fits, text_of }
 import ./settings { Settings }
 
+// The most strokes that README.md lets a scan have. This isn't the queue's `capacity`, so that the
+// proofs fail if the buffer stops matching the promise.
+pub const max_scan_size = 128
+
 // Whether the burst is still short and quick enough, has no repeat, and is a tag so far on one of
 // the layouts.
 pub spec fn could_be_scan(burst: [Stroke], settings: Settings) -> Bool {
-  burst.size <= 128
+  burst.size <= max_scan_size
     and is_fast(burst, settings)
     and not has_repeat(burst)
     and first_fit(burst, settings) is not none

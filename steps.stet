@@ -91,7 +91,7 @@ fn Filter.on_stroke(edit self, stroke: Stroke) {
 
   prove comes_out_in_order(old @held(), @queue.events(), @held())
     and types_every_press(@queue.events())
-  prove @held().size < 128 and @holds_nothing_overdue(stroke.at)
+  prove @held().size < capacity and @holds_nothing_overdue(stroke.at)
   @burst = proof_only(burst_with(@burst, stroke, @settings.max_gap))
   starts_burst = stroke.is_press() and not is_in_burst
   if starts_burst {

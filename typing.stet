@@ -11,9 +11,9 @@ import ./guesses {
   without_persons,
 }
 import ./keys { Stroke }
-import ./queue { Queue }
+import ./queue { Queue, capacity }
 import ./reading { an_ending_completes, text_of }
-import ./scans { first_fit, is_fast }
+import ./scans { first_fit, is_fast, max_scan_size }
 import ./settings { Settings }
 import ./taps { PassedOn, has_tap_before, is_tap, more_strokes_keep_a_tap, an_ending_adds_no_tap }
 
@@ -136,7 +136,7 @@ pub fn skip_typing(
   now: Duration,
   settings: Settings,
 ) -> (Size, Duration?) {
-  proved require held.size <= 128 and passed.max_gap == settings.max_gap
+  proved require held.size <= capacity and passed.max_gap == settings.max_gap
 
   spec burst = old passed.strokes + held
   spec first = old passed.strokes.size
@@ -214,7 +214,7 @@ pub spec fn is_typed_over_scan(
 // that's reported, on the first layout that fits.
 pub spec fn is_scan_of_taps(out: [Event], strokes: [Stroke], settings: Settings) -> Bool {
   own = without_persons(strokes, settings.max_gap)
-  out.size == strokes.size <= 128
+  out.size == strokes.size <= max_scan_size
     and is_tap(strokes, 0, settings.max_gap)
     and out.last() is some(:scan(scan))
     and scan.enter == strokes[strokes.size - 1]

@@ -38,9 +38,9 @@ import ./events {
 import ./guesses { a_scan_starts_with_a_fit, a_start_is_recent, could_start_scan_until }
 import ./keys
 import ./layouts
-import ./queue { Queue }
+import ./queue { Queue, capacity }
 import ./reading { Reading, fits_none, only_an_ending_types_one, read_on_first_fit }
-import ./scans { could_be_scan, is_fast, is_one_scan, is_whole_scan }
+import ./scans { could_be_scan, is_fast, is_one_scan, is_whole_scan, max_scan_size }
 import ./settings
 import ./tags
 import ./taps { PassedOn }

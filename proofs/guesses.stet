@@ -108,7 +108,7 @@ spec fn has_tap_from(strokes: [Stroke], from: Int, max_gap: Duration) -> Bool {
 }
 
 spec fn is_good_pivot(strokes: [Stroke], pivot: Int, settings: Settings) -> Bool {
-  0 <= pivot < strokes.size <= 128
+  0 <= pivot < strokes.size <= max_scan_size
     and strokes[pivot].is_press()
     and not (is_released_in_time(strokes, pivot, settings.max_gap)
       and has_tap_from(strokes, pivot + 1, settings.max_gap))
@@ -252,7 +252,7 @@ proof fn a_guess_is_possible(
   layout: Layout,
   settings: Settings,
 ) {
-  require guess.pivot < strokes.size <= 128, strokes[guess.pivot].is_press()
+  require guess.pivot < strokes.size <= max_scan_size, strokes[guess.pivot].is_press()
   require runs_forward(strokes, now), now < strokes[guess.pivot].at + settings.max_gap
   require guess.works(strokes, layout, settings)
 
@@ -457,7 +457,7 @@ proof fn a_way_has_a_pivot(
   layout: Layout,
   settings: Settings,
 ) {
-  require strokes.size <= 128,
+  require strokes.size <= max_scan_size,
     settings.layouts.has(layout),
     could_be_taps(strokes, picks, now, layout, settings)
   require runs_forward(strokes, now), now < strokes[0].at + settings.max_hold
@@ -531,7 +531,7 @@ proof fn a_good_pivot_is_a_way(
   now: Duration,
   settings: Settings,
 ) {
-  require pivot < strokes.size <= 128, strokes[pivot].is_press()
+  require pivot < strokes.size <= max_scan_size, strokes[pivot].is_press()
   require runs_forward(strokes, now), now < strokes[pivot].at + settings.max_gap
   require now < strokes[0].at + settings.max_hold
 
@@ -548,7 +548,7 @@ proof fn a_good_pivot_is_a_way(
 }
 
 proof fn pivots_are_enough(strokes: [Stroke], now: Duration, settings: Settings) {
-  require 0 < strokes.size <= 128, runs_forward(strokes, now)
+  require 0 < strokes.size <= max_scan_size, runs_forward(strokes, now)
 
   spec has_pivot = any pivot, stroke in strokes {
     is_good_pivot(strokes, pivot, settings) and now < stroke.at + settings.max_gap
@@ -702,7 +702,7 @@ pub proof fn an_ended_start_is_a_scan(strokes: [Stroke], now: Duration, settings
 pub proof fn a_scan_is_a_start(strokes: [Stroke], settings: Settings) {
   spec own = without_persons(strokes, settings.max_gap)
 
-  require 0 < strokes.size <= 128, is_ending(strokes[strokes.size - 1])
+  require 0 < strokes.size <= max_scan_size, is_ending(strokes[strokes.size - 1])
   require is_tap(strokes, 0, settings.max_gap)
   require is_fast(own, settings), first_fit(own, settings) is not none
   require runs_forward(strokes, strokes[strokes.size - 1].at)

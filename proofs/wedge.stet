@@ -9,7 +9,7 @@ proof fn steps_back(burst: [Stroke], stroke: Stroke, settings: Settings) {
   claim if could_be_scan(burst + [stroke], settings) { could_be_scan(burst, settings) }
   claim every start in 0..burst.size {
     if could_be_typed_over(burst + [stroke], start, stroke.at, settings) {
-      burst.size - start < 128 and could_be_typed_over(burst, start, stroke.at, settings)
+      burst.size - start < max_scan_size and could_be_typed_over(burst, start, stroke.at, settings)
     }
   } by {
     it_could_before(burst, stroke, start, stroke.at, settings)

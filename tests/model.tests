@@ -1,6 +1,7 @@
 // Tries the filter on random streams, and compares it with the plain version in plain.tests.
 
 import random
+import ../keys { key_count }
 import ../playback
 import ../wedge { Event, Filter, Format, Layout, Settings, Stroke }
 import ./helpers { merged, run }
@@ -197,7 +198,7 @@ test "once the keys are up and have been quiet, a changed filter is like a new o
   history = random_stream(edit rng, first.format)
   for stroke in history[..rng.below(history.size)] { _ = filter.feed(stroke) }
   _ = filter.set_format(settings.format)
-  for key in 0..128 { _ = filter.feed(Stroke.release(u8(key), 1m)) }
+  for key in 0..key_count { _ = filter.feed(Stroke.release(u8(key), 1m)) }
   for stroke in random_stream(edit rng, settings.format) {
     later = Stroke { ..stroke, at: stroke.at + 2m }
     expect filter.feed(later) == fresh.feed(later) and filter.deadline() == fresh.deadline()
@@ -231,7 +232,7 @@ test "typing over a clean scan gives the same scan, and the form gets just the t
   scanned = random_taps(edit rng, label + endings[rng.below(endings.size)])
 
   // Up to 40 keys fit in the buffer beside the tag, on any layout.
-  var free = List.filled_by(128, key => u8(key))
+  var free = List.filled_by(key_count, key => u8(key))
   free.retain(key => key is not 0x41..=0x44 and not scanned.any(stroke => stroke.byte == key))
   for key in free {
     if not rng.chance(if key <= 0x0a { 0.5 } else { 0.1 }) or typing.size == 80 { continue }

@@ -8,6 +8,8 @@ import ./reference { char_of }
 
 // What counts as a scan.
 
+const buffer_size = 128
+
 // For each stroke, where its burst starts. A release that's in no burst has none.
 pub fn plain_starts(strokes: [Stroke], settings: Settings) -> List<Int?> {
   var starts = List<Int?>(), start: Int? = none, pressed_at = 0s
@@ -59,7 +61,7 @@ pub fn plain_number(text: Str, format: Format) -> Int? {
 }
 
 fn is_short(burst: [Stroke], settings: Settings) -> Bool {
-  burst.size <= 128 and burst.all(stroke => stroke.at - burst[0].at < settings.max_hold)
+  burst.size <= buffer_size and burst.all(stroke => stroke.at - burst[0].at < settings.max_hold)
 }
 
 fn plain_scan(burst: [Stroke], settings: Settings) -> Scan? {
