@@ -138,6 +138,12 @@ pub spec fn misses_only_scanners_shifts(sent: [Event]) -> Bool {
     }
 }
 
+// No typed key has missed a Shift other than the scanner's, and the application now has just the
+// Shifts that are down.
+pub spec fn keeps_shifts_true(sent: [Event]) -> Bool {
+  misses_only_scanners_shifts(sent) and has_true_shifts(sent)
+}
+
 // Whether the key's last stroke was a swallowed press, of a scan whose ending is still to come.
 pub spec fn is_down_in_open_scan(sent: [Event], key: Key) -> Bool {
   last = sent.last() else return false
@@ -146,7 +152,7 @@ pub spec fn is_down_in_open_scan(sent: [Event], key: Key) -> Bool {
   last is :swallowed(stroke) and stroke.is_press()
 }
 
-pub spec fn has_true_shifts(sent: [Event]) -> Bool {
+spec fn has_true_shifts(sent: [Event]) -> Bool {
   agrees_on(sent, left_shift) and agrees_on(sent, right_shift)
 }
 

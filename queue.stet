@@ -2,7 +2,7 @@
 
 import ./bursts { is_ending }
 import ./events {
-  Event, Keyboard, Scan, agrees_on, has_true_shifts, is_down_in_open_scan,
+  Event, Keyboard, Scan, agrees_on, is_down_in_open_scan, keeps_shifts_true,
   misses_only_scanners_shifts, scan_end_in, types_with_true_shifts,
 }
 import ./keys { Stroke, left_shift, right_shift }
@@ -24,9 +24,9 @@ pub type Queue {
   keyboard: Keyboard,
 } where stroke_count <= capacity and event_count + stroke_count <= capacity + 1
 
-// Which presses are a scan's: none, all but a Shift that's left down, or just the taps, for which
-// it has `max_gap`.
-pub type Share = nothing | burst | taps(Duration)
+// Which presses are a scan's: none, all but a Shift that's left down, or just the taps, whose keys
+// come up within this gap.
+pub type Share = nothing | burst | taps_within(Duration)
 
 pub fn Queue.new() -> Queue {
   unused = Stroke { byte: 0, at: 0s }
@@ -81,9 +81,9 @@ fn Queue.send(edit self, count: Size, share: Share) {
 
   spec start = old @event_count
   spec held = (old @held())[..count]
-  spec had_true_shifts = misses_only_scanners_shifts(old @sent()) and has_true_shifts(old @sent())
+  spec had_true_shifts = keeps_shifts_true(old @sent())
   spec hides_no_shift =
-    had_true_shifts and types_with_true_shifts(old @sent()) and share is not :taps(_)
+    had_true_shifts and types_with_true_shifts(old @sent()) and share is not :taps_within(_)
 
   claim @held() == (old @held())[count..] and @event_count == start + count
   claim every i in 0..start { @outbox[i] == (old @outbox)[i] }
@@ -92,9 +92,7 @@ fn Queue.send(edit self, count: Size, share: Share) {
   }
 
   claim @keyboard.sent == old @keyboard.sent + @outbox[start..@event_count]
-  claim if had_true_shifts {
-    misses_only_scanners_shifts(@sent()) and has_true_shifts(@sent())
-  }
+  claim if had_true_shifts { keeps_shifts_true(@sent()) }
 
   claim if hides_no_shift { types_with_true_shifts(@sent()) }
   claim scan_end_in(@sent()) == scan_end_after(scan_end_in(old @sent()), held)
@@ -127,7 +125,7 @@ fn Share.has(self, strokes: [Stroke], at: Size) -> Bool {
   match self {
     :nothing => false
     :burst => not leaves_shift_down(strokes, at)
-    :taps(max_gap) => owner(strokes[at], strokes[at + 1..], max_gap) is :scanner
+    :taps_within(max_gap) => owner(strokes[at], strokes[at + 1..], max_gap) is :scanner
   }
 }
 
@@ -150,8 +148,9 @@ spec fn scan_end_after(end: Duration?, strokes: [Stroke]) -> Duration? {
 // Every event so far, including those of earlier calls.
 pub spec fn Queue.sent(self) -> [Event] { @keyboard.sent }
 
-// The same as `held`, which a `proved require` mustn't call. The top of wedge.stet says why.
-pub spec fn Queue.unsent(self) -> [Stroke] { @strokes[..@stroke_count] }
+// This is `held`, for a `proved require`. One that called `held` itself would stop a caller's
+// release, as the top of wedge.stet says.
+pub spec fn Queue.held_for_proofs(self) -> [Stroke] { @strokes[..@stroke_count] }
 
 // Whether all that has happened since `before` is that its oldest held strokes became events.
 pub spec fn Queue.continues(self, before: Queue) -> Bool {

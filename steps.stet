@@ -136,7 +136,7 @@ fn Filter.on_stroke(edit self, stroke: Stroke) {
   prove if @burst == [stroke] or @burst == strokes { not could_be_scan(@burst, @settings) }
   from = if is_in_burst { 0 } else { 1 }
   match sift(edit @queue, edit @passed, from, is_enter_after_scan, @settings) {
-    :held(deadline) => @reason = :taps(deadline)
+    :held(deadline) => @reason = :taps_until(deadline)
     :scanned => @scan_end = stroke.at
     :sent => {}
   }
@@ -227,7 +227,7 @@ fn Filter.on_format(edit self, take format: Format) {
   (count, deadline) = skip_typing(edit @passed, @queue.held(), 0, last.at, @settings)
   proof the_last_press_is_kept(@queue.held(), count)
   @queue.pass_on(count)
-  if deadline is some(until) { @reason = :taps(until) }
+  if deadline is some(until) { @reason = :taps_until(until) }
 }
 
 fn Filter.pass_on_all(edit self) {
@@ -247,11 +247,11 @@ fn Filter.pass_on_all(edit self) {
 
 // Passes on the oldest stroke, and those after it up to one that could still start a scan.
 fn Filter.pass_on_oldest(edit self, now: Duration) {
-  proved require @queue.events().is_empty() and not @queue.unsent().is_empty()
+  proved require @queue.events().is_empty() and not @queue.held_for_proofs().is_empty()
 
   claim @has_passed_on(old self) and @held().size < old @held().size
   claim @held().is_empty()
-    or (@reason is :taps(deadline)
+    or (@reason is :taps_until(deadline)
       and now < deadline
       and could_be_typed_over(@burst, @held_from(), now, @settings))
   claim every start in (old self).held_from() + 1..@held_from() {
@@ -261,7 +261,7 @@ fn Filter.pass_on_oldest(edit self, now: Duration) {
   (count, deadline) = skip_typing(edit @passed, @queue.held(), 1, now, @settings)
   proof the_last_press_is_kept(@queue.held(), count)
   @queue.pass_on(count)
-  if deadline is some(until) { @reason = :taps(until) }
+  if deadline is some(until) { @reason = :taps_until(until) }
 }
 
 fn Filter.is_due(self, now: Duration) -> Bool { @deadline() is some(deadline) and now >= deadline }

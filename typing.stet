@@ -1,10 +1,7 @@
 // Finds a scan among held strokes that aren't one as a whole, by leaving out a person's presses.
 
 import ./bursts { ends_burst, ends_only_once, goes_on, is_ending, last_press_in }
-import ./events {
-  Event, has_true_shifts, misses_only_scanners_shifts, scan_end_in, types_every_press,
-  types_with_true_shifts,
-}
+import ./events { Event, keeps_shifts_true, scan_end_in, types_every_press, types_with_true_shifts }
 import ./guesses {
   a_later_tap_follows_one, a_scan_starts_with_a_fit, a_start_was_one_before,
   an_ended_start_is_a_scan, could_start_scan, could_start_scan_until, deadline_of_taps, read_taps,
@@ -32,8 +29,8 @@ pub fn sift(
   settings: Settings,
 ) -> Outcome {
   proved require passed.max_gap == settings.max_gap
-  proved require queue.unsent().size > 0 and ends_only_once(queue.unsent())
-  proved require if is_enter_after_scan { queue.unsent().last()?.byte == 0x41 }
+  proved require queue.held_for_proofs().size > 0 and ends_only_once(queue.held_for_proofs())
+  proved require if is_enter_after_scan { queue.held_for_proofs().last()?.byte == 0x41 }
 
   spec held = old queue.held()
   spec last = held[held.size - 1]
@@ -41,13 +38,10 @@ pub fn sift(
   spec first = old passed.strokes.size
   spec is_extra_enter = is_enter_after_scan and has_no_tap(burst, settings.max_gap)
   spec had_only_typing = types_every_press(old queue.events())
-  spec had_true_shifts =
-    misses_only_scanners_shifts(old queue.sent()) and has_true_shifts(old queue.sent())
+  spec had_true_shifts = keeps_shifts_true(old queue.sent())
 
   claim queue.continues(old queue) and passed.max_gap == settings.max_gap
-  claim if had_true_shifts {
-    misses_only_scanners_shifts(queue.sent()) and has_true_shifts(queue.sent())
-  }
+  claim if had_true_shifts { keeps_shifts_true(queue.sent()) }
 
   claim if had_true_shifts
       and not settings.allow_typing
@@ -112,7 +106,7 @@ pub fn sift(
     tag = read_taps(queue.held(), settings) else panic("the taps fit a layout")
     layout = settings.layouts[tag.choice]
     proof an_ending_completes(tag, without_persons(rest, settings.max_gap), settings.format, layout)
-    queue.swallow(tag.progress.number, layout, :taps(settings.max_gap))
+    queue.swallow(tag.progress.number, layout, :taps_within(settings.max_gap))
     prove is_scan_of_taps(queue.events()[typed.size..], rest, settings)
     return :scanned
   }

@@ -31,9 +31,8 @@ import ./bursts {
   has_repeat, is_ending, last_press_in,
 }
 import ./events {
-  comes_out_in_order, has_true_shifts, misses_only_scanners_shifts, scan_end_in,
-  swallows_all_scanners_releases, swallows_only_scanners_releases, types_every_press,
-  types_with_true_shifts,
+  comes_out_in_order, keeps_shifts_true, scan_end_in, swallows_all_scanners_releases,
+  swallows_only_scanners_releases, types_every_press, types_with_true_shifts,
 }
 import ./guesses { a_scan_starts_with_a_fit, a_start_is_recent, could_start_scan_until }
 import ./keys
@@ -62,7 +61,7 @@ pub type Layouts = settings.Layouts
 
 // Why strokes are held. Either the whole burst is a tag so far, or some of its taps could be one
 // until a deadline.
-type Reason = burst(Reading) | taps(Duration)
+type Reason = burst(Reading) | taps_until(Duration)
 
 pub type Filter {
   pub readonly settings: Settings,
@@ -84,7 +83,7 @@ pub type Filter {
 
   // The filter never changes which character a typed key makes, by hiding a Shift or adding one.
   // With typing, the one exception is the scanner's own Shift.
-  claim misses_only_scanners_shifts(@queue.sent()) and has_true_shifts(@queue.sent())
+  claim keeps_shifts_true(@queue.sent())
   claim if not @settings.allow_typing { types_with_true_shifts(@queue.sent()) }
 
   claim @last_press == if has_ended(@burst) { none } else { last_press_in(@burst) }
@@ -112,7 +111,7 @@ pub type Filter {
   }
 
   // Or else it could start a scan without a person's presses, until just the deadline.
-  claim if not @held().is_empty() and @reason is :taps(deadline) {
+  claim if not @held().is_empty() and @reason is :taps_until(deadline) {
     not @holds_whole_burst()
       and may_start_at(@burst, @held_from(), @settings)
       and could_start_scan_until(@held(), deadline, @settings)
@@ -181,7 +180,7 @@ pub fn Filter.deadline(self) -> Duration? {
   first = try @held().first()
   match @reason {
     :burst(_) => min(first.at + @settings.max_hold, (try @last_press) + @settings.max_gap)
-    :taps(deadline) => deadline
+    :taps_until(deadline) => deadline
   }
 }
 
