@@ -53,7 +53,7 @@ pub fn deadline_of_taps(strokes: [Stroke], now: Duration, settings: Settings) ->
 
     if now >= stroke.at + settings.max_gap { break }
     if not stroke.is_press() { continue }
-    is_a_tap = judged.owners[pivot] is :scanner
+    is_a_tap = judged.owners[pivot] is :scanner and not ends_burst(stroke)
     if not (is_a_tap and has_later_tap) and fits_with_pivot(judged, pivot, settings) {
       prove every at: Duration {
         if runs_forward(strokes, at) {
@@ -147,8 +147,9 @@ fn fits_with(judged: Judged, pivot: Size, left: Bool, right: Bool, settings: Set
 }
 
 fn is_still_down(strokes: [Stroke], key: Key) -> Bool {
-  claim result == ends_down(strokes, key)
+  claim result == is_down(strokes, key)
 
+  proof a_last_press_is_down(strokes, key)
   strokes.last_where(stroke => stroke.key() == key) is some(last) and last.is_press()
 }
 

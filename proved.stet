@@ -313,6 +313,9 @@ spec fn is_quick_tag(strokes: [Stroke], settings: Settings, layout: Layout, numb
 
 // Whether the strokes run from a tap to an ending key, in order and within the buffer and the set
 // delay, and are a quick tag once a person's presses are left out.
+//
+// Unlike `is_clean_scan`, this needn't rule out a repeat. A press whose key goes down again before
+// it comes up is a person's, so what's left never has one.
 spec fn is_clean_without_persons(
   strokes: [Stroke],
   settings: Settings,

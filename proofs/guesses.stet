@@ -70,14 +70,6 @@ spec fn Guess.works(self, strokes: [Stroke], layout: Layout, settings: Settings)
   @works_up_to(strokes, strokes.size, layout, settings)
 }
 
-spec fn ends_down(strokes: [Stroke], key: Key) -> Bool {
-  any i, stroke in strokes {
-    stroke.key() == key
-      and stroke.is_press()
-      and every j in i + 1..strokes.size { strokes[j].key() != key }
-  }
-}
-
 spec fn has_guess(strokes: [Stroke], pivot: Size, settings: Settings) -> Bool {
   has_guess_with(strokes, pivot, false, false, settings)
     or has_guess_with(strokes, pivot, false, true, settings)
@@ -93,26 +85,31 @@ spec fn has_guess_with(
   settings: Settings,
 ) -> Bool {
   guess = Guess { pivot, takes_left_shift: left, takes_right_shift: right }
-  (if left { ends_down(strokes, left_shift) })
-    and (if right { ends_down(strokes, right_shift) })
+  (if left { is_down(strokes, left_shift) })
+    and (if right { is_down(strokes, right_shift) })
     and any layout in settings.layouts { guess.works(strokes, layout, settings) }
 }
 
-spec fn is_released_in_time(strokes: [Stroke], at: Int, max_gap: Duration) -> Bool {
-  stroke = strokes.get(at) else return false
-  stroke.is_press() and owner_of(stroke, strokes[at + 1..], max_gap) is :scanner
-}
-
 spec fn has_tap_from(strokes: [Stroke], from: Int, max_gap: Duration) -> Bool {
-  any i in from..strokes.size { is_released_in_time(strokes, i, max_gap) }
+  any i in from..strokes.size { is_tap(strokes, i, max_gap) }
 }
 
 spec fn is_good_pivot(strokes: [Stroke], pivot: Int, settings: Settings) -> Bool {
   0 <= pivot < strokes.size <= max_scan_size
     and strokes[pivot].is_press()
-    and not (is_released_in_time(strokes, pivot, settings.max_gap)
+    and not (is_tap(strokes, pivot, settings.max_gap)
       and has_tap_from(strokes, pivot + 1, settings.max_gap))
     and has_guess(strokes, pivot, settings)
+}
+
+proof fn a_last_press_is_down(strokes: [Stroke], key: Key) {
+  claim is_down(strokes, key) == any i, stroke in strokes {
+    stroke.key() == key
+      and stroke.is_press()
+      and every j in i + 1..strokes.size { strokes[j].key() != key }
+  }
+
+  if strokes.size > 0 { a_last_press_is_down(strokes[..strokes.size - 1], key) }
 }
 
 proof fn a_failed_guess_is_final(
@@ -214,12 +211,6 @@ proof fn an_ending_leaves_no_guess(
     layout,
     settings,
   )
-}
-
-pub proof fn an_ending_decides_all(strokes: [Stroke], max_gap: Duration) {
-  require strokes.size > 0 and is_ending(strokes[strokes.size - 1])
-
-  claim every i in 0..strokes.size { not is_owned_by(:undecided, strokes, i, max_gap) }
 }
 
 // Where the last press that's picked is, among the first `size` strokes, or -1.
@@ -470,6 +461,8 @@ proof fn a_way_has_a_pivot(
   last_pick_is_last_press(strokes, picks, strokes.size)
   an_undecided_press_is_its_keys_last(strokes, max_gap)
   pivot = first_open_pick(strokes, picks, 0, max_gap) else last_pick(strokes, picks, strokes.size)
+  a_last_press_is_down(strokes, left_shift)
+  a_last_press_is_down(strokes, right_shift)
   left = picks_shift(strokes, picks, left_shift, max_gap)
   right = picks_shift(strokes, picks, right_shift, max_gap)
   guess = Guess { pivot, takes_left_shift: left, takes_right_shift: right }
