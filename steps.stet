@@ -84,7 +84,8 @@ fn Filter.on_stroke(edit self, stroke: Stroke) {
   }
 
   if not is_in_burst {
-    @pass_on_all()
+    pass_on_all(edit @queue, edit @passed)
+    @reason = :nothing_held
   } else if @is_due(stroke.at) or @queue.is_full() {
     @pass_on_oldest(stroke.at)
   }
@@ -111,20 +112,18 @@ fn Filter.on_stroke(edit self, stroke: Stroke) {
     @last_press = stroke.at
   }
 
-  // Once some of a burst has been passed on, it can't be a scan as a whole.
-  could_be_tag = starts_burst or not @queue.held().is_empty()
   spec before = @queue.held()
   @queue.hold(stroke)
   prove @queue.held() == before + [stroke]
   prove comes_out_in_order(strokes, @queue.events(), @queue.held())
   prove if is_in_burst or starts_burst { @burst == @passed.strokes + @queue.held() }
-  if could_be_tag
-      and @reason is :burst(reading)
+  if @reason is :burst(reading)
       and not ends_with_repeat(@queue.held())
       and reading.extended(@queue.held(), @settings.format, @settings.layouts) is some(next) {
     @reason = :burst(next)
     if next.progress.is_complete {
       @queue.swallow(next.progress.number, @settings.layouts[next.choice], :burst)
+      @reason = :nothing_held
       @scan_end = stroke.at
     }
 
@@ -135,6 +134,7 @@ fn Filter.on_stroke(edit self, stroke: Stroke) {
   prove not (@queue.held() == @burst and could_be_scan(@burst, @settings))
   prove if @burst == [stroke] or @burst == strokes { not could_be_scan(@burst, @settings) }
   from = if is_in_burst { 0 } else { 1 }
+  @reason = :nothing_held
   match sift(edit @queue, edit @passed, from, is_enter_after_scan, @settings) {
     :held(deadline) => @reason = :taps_until(deadline)
     :scanned => @scan_end = stroke.at
@@ -184,7 +184,8 @@ fn Filter.on_flush(edit self) {
   claim terminates
 
   @queue.forget_events()
-  @pass_on_all()
+  pass_on_all(edit @queue, edit @passed)
+  @reason = :nothing_held
 }
 
 fn Filter.on_format(edit self, take format: Format) {
@@ -224,25 +225,7 @@ fn Filter.on_format(edit self, take format: Format) {
     return
   }
 
-  (count, deadline) = skip_typing(edit @passed, @queue.held(), 0, last.at, @settings)
-  proof the_last_press_is_kept(@queue.held(), count)
-  @queue.pass_on(count)
-  if deadline is some(until) { @reason = :taps_until(until) }
-}
-
-fn Filter.pass_on_all(edit self) {
-  proved require @queue.events().is_empty()
-
-  claim @has_passed_on(old self) and @held().is_empty()
-
-  if @queue.held().is_empty() { return }
-  for i, stroke in @queue.held() {
-    invariant @passed.strokes == old @passed.strokes + @held()[..i]
-
-    @passed.add(stroke)
-  }
-
-  @queue.pass_on(@queue.held().size)
+  @reason = pass_on_typing(edit @queue, edit @passed, 0, last.at, @settings)
 }
 
 // Passes on the oldest stroke, and those after it up to one that could still start a scan.
@@ -258,10 +241,7 @@ fn Filter.pass_on_oldest(edit self, now: Duration) {
     not could_be_typed_over(@burst, start, now, @settings)
   }
 
-  (count, deadline) = skip_typing(edit @passed, @queue.held(), 1, now, @settings)
-  proof the_last_press_is_kept(@queue.held(), count)
-  @queue.pass_on(count)
-  if deadline is some(until) { @reason = :taps_until(until) }
+  @reason = pass_on_typing(edit @queue, edit @passed, 1, now, @settings)
 }
 
 fn Filter.is_due(self, now: Duration) -> Bool { @deadline() is some(deadline) and now >= deadline }
@@ -269,6 +249,37 @@ fn Filter.is_due(self, now: Duration) -> Bool { @deadline() is some(deadline) an
 // A time before the last press means that the clock was set back, so the pause can't be measured.
 fn Filter.is_in_burst(self, at: Duration) -> Bool {
   @last_press is some(last) and last <= at < last + @settings.max_gap
+}
+
+// The rest take a filter's fields, since a method can't be called while the filter's claims are
+// partway to being true again.
+
+// Passes on the held strokes up to the first, at `from` or later, that could start a scan once a
+// person's presses are left out. Returns why the rest are held.
+fn pass_on_typing(
+  edit queue: Queue,
+  edit passed: PassedOn,
+  from: Size,
+  now: Duration,
+  settings: Settings,
+) -> Reason {
+  proved require passed.max_gap == settings.max_gap
+
+  (count, deadline) = skip_typing(edit passed, queue.held(), from, now, settings)
+  proof the_last_press_is_kept(queue.held(), count)
+  queue.pass_on(count)
+  if deadline is some(until) { :taps_until(until) } else { :nothing_held }
+}
+
+fn pass_on_all(edit queue: Queue, edit passed: PassedOn) {
+  if queue.held().is_empty() { return }
+  for i, stroke in queue.held() {
+    invariant passed.strokes == old passed.strokes + queue.held()[..i]
+
+    passed.add(stroke)
+  }
+
+  queue.pass_on(queue.held().size)
 }
 
 // The claims are written in terms of these definitions, which are never compiled.

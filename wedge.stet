@@ -59,9 +59,9 @@ pub type Settings = settings.Settings
 pub type Delay = settings.Delay
 pub type Layouts = settings.Layouts
 
-// Why strokes are held. Either the whole burst is a tag so far, or some of its taps could be one
-// until a deadline.
-type Reason = burst(Reading) | taps_until(Duration)
+// Why strokes are held, if any are. Either the whole burst is a tag so far, or some of its taps
+// could be one until a deadline.
+type Reason = nothing_held | burst(Reading) | taps_until(Duration)
 
 pub type Filter {
   pub readonly settings: Settings,
@@ -91,6 +91,7 @@ pub type Filter {
   claim @open_scan_end() == if @last_press is none { @scan_end } else { none }
 
   claim @passed.max_gap == @settings.max_gap
+  claim (@reason is :nothing_held) == @held().is_empty()
   claim if @last_press is none { @held().is_empty() } else { @burst == @passed.strokes + @held() }
   claim if @held().first() is some(first) {
     first.is_press() and @last_press == last_press_in(@held())
@@ -100,7 +101,7 @@ pub type Filter {
   claim if not @held().is_empty() and @held() == @burst { is_fast(@held(), @settings) }
 
   // What's held is a whole burst, is fast, has no repeat, and is the start of a tag.
-  claim if not @held().is_empty() and @reason is :burst(reading) {
+  claim if @reason is :burst(reading) {
     @held() == @burst
       and is_fast(@held(), @settings)
       and not has_repeat(@held())
@@ -111,7 +112,7 @@ pub type Filter {
   }
 
   // Or else it could start a scan without a person's presses, until just the deadline.
-  claim if not @held().is_empty() and @reason is :taps_until(deadline) {
+  claim if @reason is :taps_until(deadline) {
     not @holds_whole_burst()
       and may_start_at(@burst, @held_from(), @settings)
       and could_start_scan_until(@held(), deadline, @settings)
@@ -128,7 +129,7 @@ pub fn Filter.new(take settings: Settings = Settings {}) -> Filter {
     settings,
     last_press: none,
     scan_end: none,
-    reason: :burst(Reading.new()),
+    reason: :nothing_held,
     queue: Queue.new(),
     passed,
     burst: proof_only([]),
@@ -177,9 +178,9 @@ pub fn Filter.deadline(self) -> Duration? {
     }
   }
 
-  first = try @held().first()
   match @reason {
-    :burst(_) => min(first.at + @settings.max_hold, (try @last_press) + @settings.max_gap)
+    :nothing_held => none
+    :burst(_) => min(@held()[0].at + @settings.max_hold, (try @last_press) + @settings.max_gap)
     :taps_until(deadline) => deadline
   }
 }
