@@ -3,7 +3,7 @@
 import ./bursts { is_ending }
 import ./events {
   Event, Keyboard, Scan, agrees_on, is_down_in_open_scan, keeps_shifts_true,
-  misses_only_scanners_shifts, scan_end_in, types_with_true_shifts,
+  misses_only_scanners_shifts, scan_end_in, types_every_press, types_with_true_shifts,
 }
 import ./keys { Stroke, left_shift, right_shift }
 import ./layouts { Layout }
@@ -58,6 +58,8 @@ pub fn Queue.hold(edit self, stroke: Stroke) {
 pub fn Queue.pass_on(edit self, count: Size) {
   require count <= @stroke_count
 
+  claim @has_passed_on(old self) and @held() == (old @held())[count..]
+
   @send(count, :nothing)
 }
 
@@ -73,8 +75,21 @@ pub fn Queue.swallow(edit self, number: Number, layout: Layout, share: Share) {
   @event_count += 1
 }
 
-// Swallows the held strokes, as the tail of a scan that has been reported already.
-pub fn Queue.add_to_last_scan(edit self) { @send(@stroke_count, :burst) }
+// Passes on the held strokes apart from the last, which is an Enter. It's swallowed, as the tail of
+// a scan that has been reported already.
+pub fn Queue.swallow_extra_enter(edit self) {
+  require @stroke_count > 0
+
+  claim @continues(old self) and @held().is_empty()
+  claim if (old @held()).last() is some(last) and last.byte == 0x41 {
+    @events().last() == :swallowed(last) and scan_end_in(@sent()) is none
+  }
+
+  claim if types_every_press(old @events()) { types_every_press(@events()[..@events().size - 1]) }
+
+  @send(@stroke_count - 1, :nothing)
+  @send(1, :burst)
+}
 
 fn Queue.send(edit self, count: Size, share: Share) {
   require count <= @stroke_count
@@ -152,6 +167,11 @@ pub spec fn Queue.sent(self) -> [Event] { @keyboard.sent }
 // release, as the top of wedge.stet says.
 pub spec fn Queue.held_for_proofs(self) -> [Stroke] { @strokes[..@stroke_count] }
 
+// Whether one more stroke can be held.
+pub spec fn Queue.has_room(self) -> Bool {
+  @stroke_count < capacity and @event_count + @stroke_count <= capacity
+}
+
 // Whether all that has happened since `before` is that its oldest held strokes became events.
 pub spec fn Queue.continues(self, before: Queue) -> Bool {
   first = before.events().size
@@ -161,4 +181,16 @@ pub spec fn Queue.continues(self, before: Queue) -> Bool {
     and (every i in first..@events().size { @events()[i].stroke() == before.held()[i - first] })
     and @held() == before.held()[count..]
     and @sent() == before.sent() + @events()[first..]
+}
+
+// The same, and no press was swallowed.
+pub spec fn Queue.has_passed_on(self, before: Queue) -> Bool {
+  count = @events().size - before.events().size
+  @continues(before)
+    and (if types_every_press(before.events()) { types_every_press(@events()) })
+    and (if keeps_shifts_true(before.sent()) {
+      keeps_shifts_true(@sent())
+        and if types_with_true_shifts(before.sent()) { types_with_true_shifts(@sent()) }
+    })
+    and scan_end_in(@sent()) == scan_end_after(scan_end_in(before.sent()), before.held()[..count])
 }

@@ -76,12 +76,12 @@ pub fn PassedOn.add(edit self, stroke: Stroke) {
   @strokes = proof_only(@strokes + [stroke])
 }
 
-// Whether any of the strokes is a tap.
-pub fn PassedOn.has_tap(self) -> Bool {
-  claim result == any i in 0..@strokes.size { is_tap(@strokes, i, @max_gap) }
+// Whether any of the strokes is a tap. `held` is the rest of the burst, which may have its release.
+pub fn PassedOn.has_tap(self, held: [Stroke]) -> Bool {
+  claim result == any i in 0..@strokes.size { is_tap(@strokes + held, i, @max_gap) }
 
-  proof a_tap_is_remembered(@strokes, [], @max_gap)
-  @last_tap is not none
+  proof a_tap_is_remembered(@strokes, held, @max_gap)
+  @last_tap is not none or held.any(stroke => @tap_released_by(stroke.key(), held) is not none)
 }
 
 // Whether a tap was passed on less than `max_gap` before `at`. `held` is the rest of the burst,

@@ -1,7 +1,8 @@
 // Finds a scan among held strokes that aren't one as a whole, by leaving out a person's presses.
+// None of this runs unless `allow_typing` is on.
 
-import ./bursts { ends_burst, ends_only_once, goes_on, is_ending, last_press_in }
-import ./events { Event, keeps_shifts_true, scan_end_in, types_every_press, types_with_true_shifts }
+import ./bursts { ends_burst, ends_only_once, has_ended, is_ending, last_press_in }
+import ./events { Event, keeps_shifts_true, scan_end_in, types_every_press }
 import ./guesses {
   a_later_tap_follows_one, a_scan_starts_with_a_fit, a_start_was_one_before,
   an_ended_start_is_a_scan, could_start_scan, could_start_scan_until, deadline_of_taps, read_taps,
@@ -12,125 +13,90 @@ import ./queue { Queue, capacity }
 import ./reading { an_ending_completes, text_of }
 import ./scans { first_fit, is_fast, max_scan_size }
 import ./settings { Settings }
-import ./taps { PassedOn, has_tap_before, is_tap, more_strokes_keep_a_tap, an_ending_adds_no_tap }
+import ./taps {
+  PassedOn, has_tap_before, is_tap, more_strokes_keep_a_tap, an_ending_adds_no_tap, owner,
+}
 
-// What became of the latest stroke: it's held until a deadline, it ended a scan, or it has come out
-// in some other way.
-pub type Outcome = held(Duration) | scanned | sent
-
-// Sends on all of the held strokes that can be decided, now that the last of them has come. No scan
-// starts before `from`. `is_enter_after_scan` says that the last is a scan's extra Enter, unless a
-// tap has come before it.
-pub fn sift(
-  edit queue: Queue,
-  edit passed: PassedOn,
-  from: Size,
-  is_enter_after_scan: Bool,
-  settings: Settings,
-) -> Outcome {
-  proved require passed.max_gap == settings.max_gap
-  proved require queue.held_for_proofs().size > 0 and ends_only_once(queue.held_for_proofs())
-  proved require if is_enter_after_scan { queue.held_for_proofs().last()?.byte == 0x41 }
+// Sends on all of the held strokes, the last of which has ended their burst. If its last taps are a
+// tag, they're swallowed as a scan, and this returns true.
+pub fn send_ended_burst(edit queue: Queue, edit passed: PassedOn, settings: Settings) -> Bool {
+  proved require settings.allow_typing and passed.max_gap == settings.max_gap
+  proved require queue.held_for_proofs().size > 0 and has_ended(queue.held_for_proofs())
+  proved require ends_only_once(queue.held_for_proofs())
 
   spec held = old queue.held()
   spec last = held[held.size - 1]
   spec burst = old passed.strokes + held
-  spec first = old passed.strokes.size
-  spec is_extra_enter = is_enter_after_scan and has_no_tap(burst, settings.max_gap)
-  spec had_only_typing = types_every_press(old queue.events())
-  spec had_true_shifts = keeps_shifts_true(old queue.sent())
 
-  claim queue.continues(old queue) and passed.max_gap == settings.max_gap
-  claim if had_true_shifts { keeps_shifts_true(queue.sent()) }
-
-  claim if had_true_shifts
-      and not settings.allow_typing
-      and types_with_true_shifts(old queue.sent()) {
-    types_with_true_shifts(queue.sent())
-  }
-
-  claim if result is :held(deadline) {
-    not is_ending(last)
-      and from <= held.size - queue.held().size
-      and last.at < deadline
-      and queue.held().first() is some(start)
-      and start.is_press()
-      and could_be_typed_over(burst, passed.strokes.size, last.at, settings)
-      and could_start_scan_until(queue.held(), deadline, settings)
-  } else {
-    queue.held().is_empty()
-  }
-
-  claim if result is :scanned {
-    is_ending(last)
-      and queue.events().last() is some(:scan(scan))
+  claim queue.continues(old queue) and queue.held().is_empty()
+  claim passed.max_gap == settings.max_gap
+  claim if keeps_shifts_true(old queue.sent()) { keeps_shifts_true(queue.sent()) }
+  claim if result {
+    queue.events().last() is some(:scan(scan))
       and scan.enter == last
       and scan_end_in(queue.sent()) == last.at
+  } else {
+    scan_end_in(queue.sent()) is none and every start in old passed.strokes.size..burst.size {
+      not could_be_typed_over(burst, start, last.at, settings)
+    }
   }
 
-  claim if had_only_typing {
-    if result is :scanned {
+  claim if types_every_press(old queue.events()) {
+    if result {
       any start in 0..burst.size { is_typed_over_scan(queue.events(), burst, start, settings) }
-    } else if is_extra_enter {
-      queue.events().last() == :swallowed(last)
-        and types_every_press(queue.events()[..queue.events().size - 1])
     } else {
       types_every_press(queue.events())
     }
   }
 
-  claim if result is not :scanned {
-    passed.strokes + queue.held() == burst and every start in first + from..passed.strokes.size {
-      not could_be_typed_over(burst, start, last.at, settings)
-    }
+  ending = queue.held()[queue.held().size - 1]
+  (count, deadline) = skip_typing(edit passed, queue.held(), 0, ending.at, settings)
+  prove burst[old passed.strokes.size + count..] == held[count..]
+  queue.pass_on(count)
+  if deadline is none { return false }
+
+  // What's left ends as a tag, so its taps are a scan. This can't be a function of its own. It
+  // would need that fact as a `proved require`, which would stop a caller's release.
+  spec typed = queue.events()
+  spec rest = queue.held()
+  prove if types_every_press(old queue.events()) { types_every_press(typed) }
+  proof an_ended_start_is_a_scan(rest, last.at, settings)
+  proof an_ending_adds_no_tap(rest, settings.max_gap)
+  tag = read_taps(queue.held(), settings) else panic("the taps fit a layout")
+  layout = settings.layouts[tag.choice]
+  proof an_ending_completes(tag, without_persons(rest, settings.max_gap), settings.format, layout)
+  queue.swallow(tag.progress.number, layout, :taps_within(settings.max_gap))
+  prove is_scan_of_taps(queue.events()[typed.size..], rest, settings)
+  true
+}
+
+// Whether a burst's presses so far may all be a person's, since none of them is a tap.
+pub fn is_free_of_taps(passed: PassedOn, held: [Stroke]) -> Bool {
+  claim result == has_no_tap(passed.strokes + held, passed.max_gap)
+
+  if passed.has_tap(held) { return false }
+  for i, stroke in held {
+    is_a_tap = stroke.is_press()
+      and not ends_burst(stroke)
+      and owner(stroke, held[i + 1..], passed.max_gap) is :scanner
+    if is_a_tap { return false }
   }
 
-  claim if result is :sent {
-    scan_end_in(queue.sent())
-      == if any stroke in held { stroke.is_press() } { none } else { scan_end_in(old queue.sent()) }
-  }
-
-  stroke = queue.held()[queue.held().size - 1]
-  (count, deadline) = skip_typing(edit passed, queue.held(), from, stroke.at, settings)
-  prove burst[first + count..] == held[count..] and passed.strokes + held[count..] == burst
-  if deadline is some(until) {
-    queue.pass_on(count)
-    if not ends_burst(stroke) { return :held(until) }
-
-    // What's left ends as a tag, so its taps are a scan.
-    spec typed = queue.events()
-    spec rest = queue.held()
-    prove if had_only_typing { types_every_press(typed) }
-    proof an_ended_start_is_a_scan(rest, last.at, settings)
-    proof an_ending_adds_no_tap(rest, settings.max_gap)
-    tag = read_taps(queue.held(), settings) else panic("the taps fit a layout")
-    layout = settings.layouts[tag.choice]
-    proof an_ending_completes(tag, without_persons(rest, settings.max_gap), settings.format, layout)
-    queue.swallow(tag.progress.number, layout, :taps_within(settings.max_gap))
-    prove is_scan_of_taps(queue.events()[typed.size..], rest, settings)
-    return :scanned
-  }
-
-  if is_enter_after_scan and not passed.has_tap() {
-    queue.pass_on(count - 1)
-    queue.add_to_last_scan()
-  } else {
-    queue.pass_on(count)
-  }
-
-  :sent
+  true
 }
 
 // Finds the first held stroke, at `from` or later, that could start a scan once a person's presses
 // are left out. Returns how many come before it, which it adds to `passed`, and its deadline.
-pub fn skip_typing(
+// It's inline because a call would slow down each stroke of another barcode.
+pub inline fn skip_typing(
   edit passed: PassedOn,
   held: [Stroke],
   from: Size,
   now: Duration,
   settings: Settings,
 ) -> (Size, Duration?) {
-  proved require held.size <= capacity and passed.max_gap == settings.max_gap
+  proved require settings.allow_typing and passed.max_gap == settings.max_gap
+  proved require held.size <= capacity
 
   spec burst = old passed.strokes + held
   spec first = old passed.strokes.size
@@ -153,8 +119,7 @@ pub fn skip_typing(
 
   for i, stroke in held {
     proof a_scan_starts_with_a_fit(held[i..], now, settings)
-    if settings.allow_typing
-        and i >= from
+    if i >= from
         and stroke.is_press()
         and not passed.has_tap_near(stroke.at, held[i..])
         and deadline_of_taps(held[i..], now, settings) is some(deadline) {

@@ -21,7 +21,8 @@ pub module
 // No bytes or times can crash the filter. This also covers the modules that it imports.
 //
 // A caller with the same line proves it again, and can't if a `proved require` in those modules
-// calls an ordinary function, even through a spec. Put such a fact in a type or in a `claim if`.
+// calls an ordinary function, even through a spec. Adding or subtracting Durations counts as one.
+// Put such a fact in a type or in a `claim if`.
 must not panic
 
 part steps, proofs/wedge
@@ -34,18 +35,22 @@ import ./events {
   comes_out_in_order, keeps_shifts_true, scan_end_in, swallows_all_scanners_releases,
   swallows_only_scanners_releases, types_every_press, types_with_true_shifts,
 }
-import ./guesses { a_scan_starts_with_a_fit, a_start_is_recent, could_start_scan_until }
+import ./guesses {
+  a_scan_starts_with_a_fit, a_start_is_recent, an_ended_start_is_a_scan, could_start_scan_until,
+}
 import ./keys
 import ./layouts
 import ./queue { Queue, capacity }
-import ./reading { Reading, fits_none, only_an_ending_types_one, read_on_first_fit }
+import ./reading {
+  Reading, an_ending_completes, fits_none, only_an_ending_types_one, read_on_first_fit,
+}
 import ./scans { could_be_scan, is_fast, is_one_scan, is_whole_scan, max_scan_size }
 import ./settings
 import ./tags
-import ./taps { PassedOn }
+import ./taps { PassedOn, an_ending_adds_no_tap, is_tap }
 import ./typing {
-  could_be_typed_over, is_typed_over_scan, it_could_before, may_start_at, has_no_tap, sift,
-  skip_typing, the_last_press_is_kept,
+  could_be_typed_over, is_typed_over_scan, it_could_before, may_start_at, has_no_tap,
+  is_free_of_taps, send_ended_burst, skip_typing, the_last_press_is_kept,
 }
 
 pub type Stroke = keys.Stroke
@@ -74,6 +79,8 @@ pub type Filter {
   passed: PassedOn,
   // All of the latest burst, including any strokes that have been passed on.
   internal readonly burst: ProofOnly<List<Stroke>>,
+  // The time of the latest stroke.
+  fed_at: ProofOnly<Duration>,
 }
   // No key is left stuck down.
   claim swallows_only_scanners_releases(@queue.sent())
@@ -96,6 +103,10 @@ pub type Filter {
   claim if @held().first() is some(first) {
     first.is_press() and @last_press == last_press_in(@held())
   }
+
+  // The latest stroke came in time for its burst, and for all that's held.
+  claim if @last_press is some(last) { 0s <= @fed_at - last < @settings.max_gap }
+  claim every stroke in @held() { @fed_at - stroke.at < @settings.max_hold }
 
   // A burst that's all held is fast, whichever the reason.
   claim if not @held().is_empty() and @held() == @burst { is_fast(@held(), @settings) }
@@ -133,6 +144,7 @@ pub fn Filter.new(take settings: Settings = Settings {}) -> Filter {
     queue: Queue.new(),
     passed,
     burst: proof_only([]),
+    fed_at: proof_only(0s),
   }
 }
 
@@ -178,9 +190,10 @@ pub fn Filter.deadline(self) -> Duration? {
     }
   }
 
+  first = try @held().first()
   match @reason {
     :nothing_held => none
-    :burst(_) => min(@held()[0].at + @settings.max_hold, (try @last_press) + @settings.max_gap)
+    :burst(_) => min(first.at + @settings.max_hold, (try @last_press) + @settings.max_gap)
     :taps_until(deadline) => deadline
   }
 }
