@@ -149,7 +149,6 @@ fn fits_with(judged: Judged, pivot: Size, left: Bool, right: Bool, settings: Set
 fn is_still_down(strokes: [Stroke], key: Key) -> Bool {
   claim result == is_down(strokes, key)
 
-  proof a_last_press_is_down(strokes, key)
   strokes.last_where(stroke => stroke.key() == key) is some(last) and last.is_press()
 }
 

@@ -419,11 +419,7 @@ fn pass_on_all(edit queue: Queue, edit passed: PassedOn) {
   claim passed.max_gap == old passed.max_gap
 
   if queue.held().is_empty() { return }
-  for i, stroke in queue.held() {
-    invariant passed.strokes == old passed.strokes + queue.held()[..i]
-
-    passed.add(stroke)
-  }
+  for stroke in queue.held() { passed.add(stroke) }
 
   queue.pass_on(queue.held().size)
 }
