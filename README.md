@@ -1,10 +1,24 @@
 # wedge
 A barcode scanner that pretends to be a keyboard types its tags into whatever field has the focus.
-This package sits on the keyboard stream, turns the scanner's bursts into scan events, and passes
-a person's typing on. It reads a tag correctly even if the scanner is set to another layout, or
+This package sits on the keyboard stream, turns the scanner's bursts into scan events, and passes a
+person's typing on. It reads a tag correctly even if the scanner is set to another layout, or
 someone is typing as it scans.
 
-Add it with `stet add path/to/this/folder shop/wedge`.
+To filter a keyboard, read [Using it](#using-it), and then
+[Setting up the scanner](#setting-up-the-scanner). The rest is there for when you need it:
+- [Changing the format](#changing-the-format) shows how one filter can read several kinds of tag.
+- [The exact rules](#the-exact-rules) say which strokes are a scan's.
+- [What can go wrong](#what-can-go-wrong) lists how a scan can be missed or misread.
+- [What's proved](#whats-proved) and [What's only tested](#whats-only-tested) say how sure all this
+  is.
+- [Working on the package](#working-on-the-package) says where its code is.
+
+## Using it
+Give the filter each keystroke, and handle the events that it returns. It holds a stroke back while
+that could be part of a tag, so call it again when its deadline comes.
+
+To try it, make a project with `stet new . tool empty`, and add the package with
+`stet add path/to/this/folder shop/wedge`. Save this as src/main.stet, and run `stet run`.
 
 ```stet
 import shop/wedge { Event, Filter }
@@ -48,7 +62,7 @@ pass on 0xa1
 demo/main.stet shows a name field with and without the filter. Build it with
 `stet build demo/main.stet -o tmp/demo`, and run tmp/demo.
 
-## Using it
+### The calls
 | Call | What it does |
 |-|-|
 | `Filter.new(settings)` | Makes a filter. The settings are optional. |
@@ -56,13 +70,24 @@ demo/main.stet shows a name field with and without the filter. Build it with
 | `deadline()` | Says when to call `advance`, or returns none if nothing is held. |
 | `advance(now)` | Returns the held strokes whose deadline has come. Later ones may stay held, so ask for the deadline again. Feed any strokes that are waiting first, or it may cut a scan short. |
 | `flush()` | Returns the held strokes at once, for the end of the stream. |
+| `held()` | Returns the strokes that have no event yet, oldest first, and leaves them held. |
 | `set_format(format)` | Looks for tags of this format from now on, and returns the held strokes that can't be part of one. Others may stay held, so ask for the deadline again. |
 
-Times are Durations from any fixed start, on a clock that doesn't go back. Events are lent from the
-filter's own buffer, so they last until the next call.
+Each stroke comes out as one event, in its original order. Give the `:typed` ones to the
+application. A `:scan` has a tag's `number`, and the `layout` that it was read on. Events are lent
+from the filter's own buffer, so they last until the next call.
 
 A program that says `must not panic` may make any of these calls. Its first release proves the
 filter again, which takes about half a minute.
+
+### The key code
+A stroke is one byte, which names a place on the keyboard. Bit 7 is set for a release, bits 6 to 4
+are the row, and bits 3 to 0 are the column. Row 0 is the digits, so 0x01 is the 1 key, and 0x10,
+0x20 and 0x30 are a US keyboard's Q, A and Z. Space is 0x40, Enter is 0x41, the Shifts are 0x42 and
+0x43, and Tab is 0x44. Every other byte is accepted too.
+
+### A stroke's time
+Times are Durations from any fixed start, on a clock that doesn't go back.
 
 **A stroke needs the time at which the device sent it,** and not the time at which your program read
 it. Use the timestamp on the device's or the system's key event, and that same clock for `advance`.
@@ -73,53 +98,45 @@ filter sees a pause that never happened. A stall of under 30 ms is enough to do 
 - Split a scan, so that the tag and its Enter land in the form.
 - Pass on a scan's extra Enter, which may submit the form.
 
-**The key code.** A stroke is one byte, which names a place on the keyboard. Bit 7 is set for a
-release, bits 6 to 4 are the row, and bits 3 to 0 are the column. Row 0 is the digits, so 0x01 is
-the 1 key, and 0x10, 0x20 and 0x30 are a US keyboard's Q, A and Z. Space is 0x40, Enter is 0x41,
-the Shifts are 0x42 and 0x43, and Tab is 0x44. Every other byte is accepted too.
-
-**What counts as a scan.** A burst is a run of presses that are less than `max_gap` apart, and Enter
-or Tab ends it, with or without Shift. It's a scan if it takes less than `max_hold`, and on one of
-the layouts the whole of it types the prefix, the digits and that ending key. The last digit has to
-be a GS1 check digit, as on an EAN code, and is part of the tag's number. `tags.check_digit` works
-it out. The scan's `enter` field has the press of its ending key, whether that's Enter or Tab.
-
-**A held key.** A *repeat* is a press of a key other than Shift, when the burst's last press was of
-that same key, and the key hasn't come up since. A burst that has a repeat isn't a scan as it
-stands, so holding 0 types zeros even if tags have no prefix. The limit is that a scan which loses
-the release between two equal characters is passed on as typing, unless a Shift goes down between
-them.
-
-**Typing during a scan.** A scanner taps its keys, and a person's stay down longer. A press is a
-*tap* if its key's next stroke is a release that comes before the next press of Enter or Tab, and
-less than `max_gap` after the press. For a Shift, that time doesn't matter. Any other press is *a
-person's*, apart from Enter and Tab. With `allow_typing`, a burst that isn't a scan as it stands is
-judged again without the person's presses and their releases.
-- A person's press neither joins two bursts nor counts toward a scan's time, and their Shift doesn't
-  affect the reading. Their strokes inside a scan do count toward the buffer's 128.
-- Taps are never left out, so `WATERSKI-12345670` isn't a ski.
-- A person's presses are passed on, each in its place among the scan's events. They never take the
-  scanner's swallowed Shift, so an `a` that's typed while only that Shift is down stays small.
-
-**An extra Enter.** A scan is reported as soon as its ending key goes down. If the very next press
-is Enter, and comes less than `max_gap` after that one, it's swallowed as part of the scan.
-Releases, `advance` and `flush` in between make no difference, and with `allow_typing` nor do a
-person's presses. Any other press does, even of a Shift. A scan takes only one such Enter, and never
-a further Tab. The stream can't say who pressed that Enter, so a person's is swallowed too if it
-comes at that moment, and they have to press it again.
+### The settings
+By default, a tag is `SKI-` and eight digits, the last of which is a check digit. To change a
+setting, name it, as in `Filter.new(Settings { format: Format { prefix: "BOOT-", digits: 6 } })`.
+Import `Settings` and `Format` from `shop/wedge` too.
 
 | Setting | Default | Meaning |
 |-|-|-|
 | `format.prefix` | `"SKI-"` | Up to 8 printable ASCII characters, in either case. It may be empty. |
 | `format.digits` | 8 | From 2 to 18, with the check digit. |
 | `layouts` | `[:us, :german, :french, :czech, :dvorak]` | The layouts to try, in order. Put the computer's own first, and scans that keep reporting another show that the scanner is set wrongly. |
-| `max_gap` | 30ms | Also how long a lone key waits, if it could start a tag, as Shift and S can. Other keys don't wait, unless they're behind one that does. |
+| `max_gap` | 30ms | A pause this long between two presses ends a scanner's burst. It's also how long a lone key waits, if it could start a tag, as Shift and S can. Other keys don't wait, unless they're behind one that does. |
 | `max_hold` | 500ms | The longest that any stroke is held. |
 | `allow_typing` | true | Whether a scan is read even if a person presses keys during it, or just before it. |
 
-**Delays for a slower scanner.** The defaults suit a scanner that takes less than 10 ms a stroke,
-with a tag of the default size. For a slower one, or a longer tag, work both out from its *step*,
-the time between two strokes, and add some room for jitter.
+## Setting up the scanner
+### What it has to send
+- The tag's prefix and all of its digits, including the check digit, with nothing before them.
+- One ending, which is Enter, Tab, two Enters, or Tab and then Enter.
+- A press and a release for each character, on the main keys of a listed layout, with no modifier
+  but Shift. It's best if it releases each key before it presses the next.
+- Its strokes fast enough for the delays. See
+  [Delays for a slower scanner](#delays-for-a-slower-scanner).
+
+### What to turn off
+| Turn off | Or else |
+|-|-|
+| Tapping Caps Lock around the tag | No tag is read. |
+| A code before the tag, such as the symbology identifier `]C0` | No tag is read. |
+| Reversing Shift for the digits, as a French one may for Caps Lock | No tag is read. Reversing it for just the letters does no harm. |
+| Typing with the numeric keypad, or with Alt codes | No tag is read. |
+| A Tab after the Enter | The Tab reaches the form. |
+| A line feed that's sent as Ctrl+J | Those keys reach the form. |
+
+A tag that isn't read lands in the form, with its ending.
+
+### Delays for a slower scanner
+The defaults suit a scanner that takes less than 10 ms a stroke, with a tag of the default size. For
+a slower one, or a longer tag, work out `max_gap` and `max_hold` from its *step*, the time between
+two strokes, and add some room for jitter.
 - `max_gap` has to be more than the longest time between two presses. That's three steps if Shift
   goes down and up around a character.
 - `max_hold` has to be more than the time from the first press to the ending key's. Count two steps
@@ -139,9 +156,10 @@ Raise them no further than you need, since a typist pays for each.
   `max_gap` apart and could still be a tag's, as a Shift's repeats could. A lone key waits no
   longer.
 
-**Changing the format.** `set_format` takes effect at once, and leaves the other settings as they
-were. A tag that fits only the old format is then ordinary typing. To call it as you handle a scan,
-loop over a copy of the events, since it reuses their buffer:
+## Changing the format
+`set_format` takes effect at once, and leaves the other settings as they were. A tag that fits only
+the old format is then ordinary typing. To call it as you handle a scan, loop over a copy of the
+events, since it reuses their buffer:
 
 ```stet
 for event in copy filter.feed(stroke) {
@@ -160,13 +178,49 @@ The filter then reads the keyboard as a new one would, except that it finishes w
 - A change doesn't end a burst, so `SNOWBOOT-123457` isn't a boot, wherever the change comes. A tag
   whose first strokes were passed on before the change is all passed on.
 
-**Another barcode can be taken for a tag,** if it spells one on any listed layout. With the default
-layouts, `SKI/12345670` from a US scanner is read as tag 12345670, since the US `/` key is the
-German `-`. To avoid that, list only the layouts that your scanners are set to, as in
-`Filter.new(Settings { layouts: [:us] })`. For this barcode, it's enough to leave out `:german`.
+## The exact rules
+### What counts as a scan
+A burst is a run of presses that are less than `max_gap` apart, and Enter or Tab ends it, with or
+without Shift. It's a scan if it takes less than `max_hold`, and on one of the layouts the whole of
+it types the prefix, the digits and that ending key. The last digit has to be a GS1 check digit, as
+on an EAN code, and is part of the tag's number. `tags.check_digit` works it out. The scan's `enter`
+field has the press of its ending key, whether that's Enter or Tab.
 
-**A person's key can still spoil a scan,** since the stream can't say who pressed it. A spoiled
-tag is passed on as typing, with its ending.
+### A held key
+A *repeat* is a press of a key other than Shift, when the burst's last press was of that same key,
+and the key hasn't come up since. A burst that has a repeat isn't a scan as it stands, so holding 0
+types zeros even if tags have no prefix. The limit is that a scan which loses the release between
+two equal characters is passed on as typing, unless a Shift goes down between them.
+
+### Typing during a scan
+A scanner taps its keys, and a person's stay down longer. A press is a *tap* if its key's next
+stroke is a release that comes before the next press of Enter or Tab, and less than `max_gap` after
+the press. For a Shift, that time doesn't matter. Any other press is *a person's*, apart from Enter
+and Tab. With `allow_typing`, a burst that isn't a scan as it stands is judged again without the
+person's presses and their releases.
+- A person's press neither joins two bursts nor counts toward a scan's time, and their Shift doesn't
+  affect the reading. Their strokes inside a scan do count toward the buffer's 128.
+- Taps are never left out, so `WATERSKI-12345670` isn't a ski.
+- A person's presses are passed on, each in its place among the scan's events. They never take the
+  scanner's swallowed Shift, so an `a` that's typed while only that Shift is down stays small.
+
+### An extra Enter
+A scan is reported as soon as its ending key goes down. If the very next press is Enter, and comes
+less than `max_gap` after that one, it's swallowed as part of the scan. Releases, `advance` and
+`flush` in between make no difference, and with `allow_typing` nor do a person's presses. Any other
+press does, even of a Shift. A scan takes only one such Enter, and never a further Tab. The stream
+can't say who pressed that Enter, so a person's is swallowed too if it comes at that moment, and
+they have to press it again.
+
+## What can go wrong
+### Another barcode can be taken for a tag
+That happens if it spells a tag on any listed layout. With the default layouts, `SKI/12345670` from
+a US scanner is read as tag 12345670, since the US `/` key is the German `-`. To avoid that, list
+only the layouts that your scanners are set to, as in `Filter.new(Settings { layouts: [:us] })`. For
+this barcode, it's enough to leave out `:german`.
+
+### A person's key can spoil a scan
+The stream can't say who pressed a key. A spoiled tag is passed on as typing, with its ending.
 - A person's Enter or Tab during a scan ends the burst. One just before it does no harm.
 - A very quick key is a tap, which spoils a scan if it's pressed during it, or less than `max_gap`
   before it. So is the last repeat of a key that's held, if the key comes up within `max_gap` of it.
@@ -175,44 +229,28 @@ tag is passed on as typing, with its ending.
 - With `allow_typing` off, any key that's pressed during a scan, or less than `max_gap` before it,
   spoils it. A Shift does so only if the burst then spells no tag.
 
-**Two scanners that fire at once usually lose both tags,** which then land in the form, jumbled.
+### Two scanners can spoil each other's scans
+If they fire at once, both tags are usually lost, and land in the form jumbled.
 
-**A scanner's key that stays down can be taken for a person's.** That's one that's down for
-`max_gap`, or still down at the ending key. Such a scanner's tags are read as long as they have no
-repeat and nobody types over them, and may not be otherwise. A longer barcode from it can be read as
-a tag, if leaving out those keys makes one. Turn `allow_typing` off to rule that out.
+### A scanner's key that stays down can be taken for a person's
+That's a key that's down for `max_gap`, or still down at the ending key. Such a scanner's tags are
+read as long as they have no repeat and nobody types over them, and may not be otherwise. A longer
+barcode from it can be read as a tag, if leaving out those keys makes one. Turn `allow_typing` off
+to rule that out.
 
-**Rarely, a person's key gives a wrong scan, or is lost in one.** Nothing warns of it.
+### Rarely, a person's key gives a wrong scan, or is lost in one
+Nothing warns of it.
 - If the scanner presses each key before it releases the last, a person's digit can swap two of the
   tag's digits, and give another valid number. Turn `allow_typing` off to rule that out.
 - A person's digit can complete a barcode that's one digit short, and their Enter or Tab can cut a
   tag out of a longer one.
 - A person's Enter or Tab straight after a tag's last digit is swallowed as its ending.
 
-## Setting up the scanner
-It has to send:
-- The tag's prefix and all of its digits, including the check digit, with nothing before them.
-- One ending, which is Enter, Tab, two Enters, or Tab and then Enter.
-- A press and a release for each character, on the main keys of a listed layout, with no modifier
-  but Shift. It's best if it releases each key before it presses the next.
-- Its strokes fast enough for the delays. See "Delays for a slower scanner".
-
-| Turn off | Or else |
-|-|-|
-| Tapping Caps Lock around the tag | No tag is read. |
-| A code before the tag, such as the symbology identifier `]C0` | No tag is read. |
-| Reversing Shift for the digits, as a French one may for Caps Lock | No tag is read. Reversing it for just the letters does no harm. |
-| Typing with the numeric keypad, or with Alt codes | No tag is read. |
-| A Tab after the Enter | The Tab reaches the form. |
-| A line feed that's sent as Ctrl+J | Those keys reach the form. |
-
-A tag that isn't read lands in the form, with its ending.
-
 ## What's proved
 These hold for any settings, bytes, times and changes of format, and whether a scan ends with Enter
 or Tab.
 
-**What's passed on**
+### What's passed on
 - Each stroke comes out as exactly one event, in its original order.
 - A press is kept from the application only as part of a scan.
 - A scan of a whole burst takes all of its presses, apart from a Shift that's still down at its
@@ -226,7 +264,7 @@ or Tab.
 - A key that's passed on finds the same Shifts down as it would without the filter. The exception is
   a key that's typed during a scan, with `allow_typing`. It misses any Shift that the scan swallows.
 
-**What's a scan**
+### What's a scan
 - The strokes that are read as a scan are fast, and type a valid tag with the number that's
   reported. Its layout is the first listed one that fits.
 - A scan is a whole burst, and never the tail of a longer one. With `allow_typing`, it may instead
@@ -242,7 +280,7 @@ or Tab.
   order, and fit the buffer with their strokes. If they pressed only Shifts, and the whole burst is
   a tag with those too, it's read that way instead.
 
-**How long strokes wait**
+### How long strokes wait
 - No stroke is held longer than `max_hold`, if `advance` is called at each deadline.
 - After `feed`, strokes are held only if the first of them could still start a scan. So a key that
   can't start a tag doesn't wait if nothing is held.
@@ -254,17 +292,17 @@ or Tab.
 - `advance` passes on nothing before the deadline. From then on it passes on all that's held, or
   with `allow_typing`, all up to a stroke that could still start a scan.
 
-**The calls**
+### The calls
 - `set_format` changes the format and no other setting. It makes no scan and swallows no press.
 - It passes on the held strokes up to the first that could start a scan of the new format, as of the
   last held stroke's time. With the same format, it passes on nothing and keeps the deadline.
 - `feed`, `advance`, `flush` and `set_format` never panic, allocate or loop forever.
 
-**Where the proofs stop**
+### Where the proofs stop
 - They don't know who really pressed a key. "A tap" and "a person's" mean what the rule under
   "Typing during a scan" says, and a whole burst may have anyone's keys in it. So if someone types
-  during a scan, its number is proved to be a valid tag's, but not to be the one on the label. The
-  end of "Using it" lists what can go wrong.
+  during a scan, its number is proved to be a valid tag's, but not to be the one on the label. See
+  [What can go wrong](#what-can-go-wrong).
 - "As it would without the filter" isn't always as the typist meant. If they hold the Shift that the
   scanner uses, the scanner's release ends it, and their next letters are small.
 - "Types" means by the tables in layouts.stet, which are mostly just tested. It's proved that only
@@ -294,6 +332,24 @@ or Tab.
 - The default settings, the codes of Space and the Shifts, `Stroke.press`, `Stroke.release`,
   `Format.label` and `playback`.
 
+## Speed
 bench/main.stet times ten million strokes of each of five kinds. Typing and clean scans take about
 20 to 35 ns a stroke, a wrong check digit 80, and a scan that's typed over 270. The slowest call
 that was found takes about 1 ms, with over 100 keys down at once.
+
+## Working on the package
+Run `stet test` after an edit. Before a change lands, run `stet prove --thorough` and
+`stet test --thorough --scripts`.
+
+| Where | What it has |
+|-|-|
+| wedge.stet, settings.stet | These have the public calls and the settings. |
+| steps.stet | This does the work of each call. Start at `Filter.on_stroke`. |
+| keys.stet, layouts.stet, tags.stet | These define the key code, what each key types, and a tag's shape. |
+| bursts.stet, reading.stet | These find a burst's end and its repeats, and read it as a tag. |
+| taps.stet, typing.stet, guesses.stet | These find a scan that's typed over. |
+| queue.stet, events.stet | These hold strokes, and turn them into events. |
+| playback.stet | This makes the strokes for a text, to try a filter without a device. |
+| scans.stet, proved.stet | These say what a scan is, and what's promised of a whole run of calls. |
+| proofs/ | This has the lemmas behind wedge.stet, guesses.stet and proved.stet. |
+| tests/ | plain.tests is the plain version, streams.tests makes random streams, and model.tests tries the filter on them. helpers.tests has what the tests share. |
