@@ -13,7 +13,7 @@ import ./bursts { ends_burst, ends_only_once, is_ending, last_press_in }
 import ./keys { Key, Stroke, left_shift, right_shift }
 import ./layouts { Layout, a_char_has_one_key, key_for }
 import ./queue { capacity }
-import ./reading { Reading, a_misfit_is_final, fits, is_down, text_of }
+import ./reading { Reading, fits, is_down, text_of }
 import ./scans { could_be_scan, first_fit, is_fast, max_scan_size }
 import ./settings { Settings }
 import ./taps { Owner, is_owned_by, is_tap, more_strokes_keep_a_tap, owner, owner_of }

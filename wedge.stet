@@ -40,7 +40,7 @@ import ./guesses {
 }
 import ./keys
 import ./layouts
-import ./queue { Queue, capacity }
+import ./queue { Queue }
 import ./reading {
   Reading, an_ending_completes, fits_none, only_an_ending_types_one, read_on_first_fit,
 }
